@@ -1,0 +1,44 @@
+// One aerator's motor: what was last reported of it, and when it may be switched.
+
+pub type MinimumTime = Duration where it >= 0s
+
+// An aerator as it's installed. Its name has to be unique in its pond.
+pub data Aerator { name: Text, min_run: MinimumTime, min_rest: MinimumTime }
+
+// A motor is unavailable if it has tripped, is locked out or can't be reached. It's then never
+// switched, and isn't counted on for air.
+pub type MotorState = running | stopped | unavailable
+
+pub type Motor {
+  pub readonly min_run: MinimumTime,
+  pub readonly min_rest: MinimumTime,
+  pub readonly state: MotorState,
+
+  // When the motor was first reported in this state. The change itself may have been earlier, but
+  // not later, so a time that's counted from here is never too short.
+  pub readonly since: MonotonicTime,
+}
+
+// Nothing is known of a new motor, so its first report counts as a change.
+pub fn Motor.new(aerator: Aerator) -> Motor {
+  Motor {
+    min_run: aerator.min_run,
+    min_rest: aerator.min_rest,
+    state: :unavailable,
+    since: MonotonicTime.distant_past(),
+  }
+}
+
+pub fn Motor.may_start(self, now: MonotonicTime) -> Bool {
+  @state is :stopped and now - @since >= @min_rest
+}
+
+pub fn Motor.may_stop(self, now: MonotonicTime) -> Bool {
+  @state is :running and now - @since >= @min_run
+}
+
+internal fn Motor.record(edit self, state: MotorState, at: MonotonicTime) {
+  if state == @state { return }
+  @state = state
+  @since = at
+}
