@@ -1,0 +1,42 @@
+// How many aerators a dissolved-oxygen reading calls for.
+
+pub type MgPerLiter = Decimal(2)
+
+// Even water under pure oxygen holds only about 70 mg/L, so a number outside this range is a fault
+// in the probe.
+pub type Oxygen = MgPerLiter where 0 <= it <= 100
+
+pub data Thresholds {
+  critical: Oxygen,  // At or below this, every aerator is called for.
+  low: Oxygen,       // Below this, at least one is.
+  high: Oxygen,      // Above this, aerators stop.
+}
+
+internal fn Thresholds.are_in_order(self) -> Bool { @critical < @low < @high }
+
+// The first aerator is called for just below the low threshold and the last at the critical one,
+// with the others spaced evenly between them.
+internal fn Thresholds.aerators_for(self, oxygen: Oxygen, installed: Size) -> Size {
+  require @are_in_order(), installed >= 1
+
+  claim (result == 0) == (oxygen >= @low)
+  claim result <= installed
+  claim if oxygen <= @critical { result == installed }
+
+  if oxygen >= @low { return 0 }
+  if oxygen <= @critical { return installed }
+  fall = @low.units - oxygen.units
+  whole_fall = @low.units - @critical.units
+  1 + (installed - 1) * fall / whole_fall
+}
+
+pub proof fn less_oxygen_never_gets_less_air(
+  thresholds: Thresholds,
+  lower: Oxygen,
+  higher: Oxygen,
+  installed: Size,
+) {
+  require thresholds.are_in_order(), installed >= 1, lower <= higher
+
+  claim thresholds.aerators_for(lower, installed) >= thresholds.aerators_for(higher, installed)
+}
