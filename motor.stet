@@ -42,3 +42,10 @@ internal fn Motor.record(edit self, state: MotorState, at: MonotonicTime) {
   @state = state
   @since = at
 }
+
+// A motor keeps its minimum times, and its timer restarts exactly when its state changes.
+pub spec fn Motor.follows(self, before: Motor, at: MonotonicTime) -> Bool {
+  @min_run == before.min_run
+    and @min_rest == before.min_rest
+    and @since == if @state == before.state { before.since } else { at }
+}

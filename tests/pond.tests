@@ -1,0 +1,28 @@
+import ../aeration { Pond, Thresholds }
+import ./helpers { aerator, minute, pond_with, states, thresholds }
+
+test "a pond that couldn't be controlled is refused" {
+  crossed = Thresholds { ..thresholds, high: 3 }
+  expect Pond("north", crossed, [aerator("a")]) fails :thresholds_out_of_order
+  expect Pond("north", thresholds, []) fails :no_aerators
+  expect Pond("north", thresholds, [aerator("a"), aerator("a")]) fails :duplicate_aerator("a")
+}
+
+test "a report restarts the timers of just the motors that changed" {
+  var pond = pond_with(:running, :running, :stopped)
+  pond.report(states(:running, :stopped, :stopped), minute(3))
+  expect pond.motors.values().map(motor => motor.state) == [:running, :stopped, :stopped]
+  expect pond.motors.values().map(motor => motor.since) == [minute(0), minute(3), minute(0)]
+}
+
+test "a report that's refused changes nothing" {
+  var pond = pond_with(:stopped, :stopped, :stopped)
+  before = copy pond.motors
+  var report = states(:running, :running, :running)
+  expect pond.report(report, minute(-1)) fails :out_of_order
+  report["d"] = :running
+  expect pond.report(report, minute(1)) fails :unknown_aerator("d")
+  report.retain((name, _) => name < "c")
+  expect pond.report(report, minute(1)) fails :missing_aerator("c")
+  expect pond.motors == before and pond.reported_at == minute(0)
+}
