@@ -20,9 +20,33 @@ pub unique type Pond {
   pub readonly thresholds: Thresholds,
   pub readonly motors: Map<Text, Motor>,
   pub readonly reported_at: MonotonicTime,
+  pub readonly has_open_plan: Bool,
 }
   claim @thresholds.are_in_order() and @motors.size >= 1
   claim every _, motor in @motors { motor.since <= @reported_at }
+
+// What the control program has just read from a pond.
+pub data Status {
+  oxygen: Oxygen?,  // This is none if the probe gave no reading that can be trusted.
+  motors: Map<Text, MotorState>,
+
+  // Motors are timed by the monotonic clock, so that setting the date can't cut a rest short.
+  at: MonotonicTime,
+}
+
+pub type Reason = no_reading | low_oxygen | between_thresholds | high_oxygen
+
+// The aerators to switch now. The pond that made the plan has to confirm or cancel it.
+pub unique type Plan {
+  pub readonly pond: Text,
+  pub readonly made_at: MonotonicTime,
+  pub readonly reason: Reason,
+  pub readonly start: Set<Text>,
+  pub readonly stop: Set<Text>,
+
+  // How many more aerators are called for, but are resting or unavailable.
+  pub readonly shortfall: Size,
+} must finish
 
 pub type SetupError = thresholds_out_of_order | no_aerators | duplicate_aerator(Text)
 
@@ -36,11 +60,12 @@ SetupError is Shown {
   }
 }
 
-pub type ReportError = out_of_order | unknown_aerator(Text) | missing_aerator(Text)
+pub type ReportError = plan_open | out_of_order | unknown_aerator(Text) | missing_aerator(Text)
 
 ReportError is Shown {
   fn text(self) -> Text {
     match self {
+      :plan_open => "the pond's last plan hasn't been confirmed or cancelled"
       :out_of_order => "the report is older than the pond's last one"
       :unknown_aerator(name) => "the pond has no aerator named {name}"
       :missing_aerator(name) => "the report doesn't give the state of {name}"
@@ -71,7 +96,7 @@ pub fn Pond.new(name: Str, thresholds: Thresholds, aerators: [Aerator]) -> Pond 
     motors[aerator.name] = Motor(aerator)
   }
 
-  Pond { name, thresholds, motors, reported_at: MonotonicTime.distant_past() }
+  Pond { name, thresholds, motors, reported_at: MonotonicTime.distant_past(), has_open_plan: false }
 }
 
 // Records the state of every motor in the pond. One that has changed, whoever switched it, begins
@@ -83,6 +108,7 @@ pub fn Pond.report(edit self, states: Map<Text, MotorState>, at: MonotonicTime) 
     @reported_at == at and is_recorded(old @motors, @motors, states, at)
   }
 
+  if @has_open_plan { fail :plan_open }
   if at < @reported_at { fail :out_of_order }
   for name, _ in states {
     if not @motors.has(name) { fail :unknown_aerator(name) }
@@ -96,10 +122,161 @@ pub fn Pond.report(edit self, states: Map<Text, MotorState>, at: MonotonicTime) 
   @reported_at = at
 }
 
+// Records the motors' states as `report` does, and then decides which of them to switch.
+pub fn Pond.plan(edit self, status: Status) -> Plan fails ReportError {
+  claim succeeds == (old self).accepts(status.motors, status.at)
+  claim if fails { identical(self, old self) }
+
+  // The record has what was reported, and nothing of the plan.
+  claim if succeeds {
+    @is_waiting_for(result)
+      and @reported_at == status.at
+      and is_recorded(old @motors, @motors, status.motors, status.at)
+  }
+
+  // No motor is started before its minimum rest is over, or stopped before its minimum run is.
+  claim if succeeds {
+    every name in result.start {
+      @motors.get(name) is some(motor)
+        and motor.state is :stopped
+        and status.at - motor.since >= motor.min_rest
+    }
+  }
+
+  claim if succeeds {
+    every name in result.stop {
+      @motors.get(name) is some(motor)
+        and motor.state is :running
+        and status.at - motor.since >= motor.min_run
+    }
+  }
+
+  // Only a reading above the high threshold stops a motor, and it stops all that may stop.
+  claim if succeeds {
+    if status.oxygen is some(oxygen) and oxygen > @thresholds.high {
+      result.start.is_empty() and every name, motor in @motors {
+        if motor.may_stop(status.at) { result.stop.has(name) }
+      }
+    } else {
+      result.stop.is_empty()
+    }
+  }
+
+  // Nothing starts between the thresholds.
+  claim if succeeds and status.oxygen is some(oxygen) and oxygen >= @thresholds.low {
+    result.start.is_empty()
+  }
+
+  // Low oxygen starts as many as it takes to reach what the reading calls for, and no more. The
+  // plan falls short of that only if it starts every motor that may start.
+  claim if succeeds and status.oxygen is some(oxygen) and oxygen < @thresholds.low {
+    result.start.size + result.shortfall
+      == max(@thresholds.aerators_for(oxygen, @motors.size) - @running_count(), 0)
+  }
+
+  claim if succeeds and result.shortfall > 0 { @starts_all_it_may(result) }
+
+  // A pond that's low on oxygen is never left without air while it has a motor that may start.
+  claim if succeeds and status.oxygen is some(oxygen) and oxygen < @thresholds.low {
+    every _, motor in @motors {
+      if motor.may_start(status.at) { @running_count() + result.start.size >= 1 }
+    }
+  }
+
+  // If oxygen is critical or unknown, no motor that may start is left idle.
+  claim if succeeds and (status.oxygen else 0) <= @thresholds.critical {
+    @starts_all_it_may(result)
+  }
+
+  @report(status.motors, status.at)
+  (reason, wanted) = @demand(status)
+  needed = max(wanted - @running_count(), 0)
+  start = @choose_starts(needed)
+  stop = if reason is :high_oxygen { @choose_stops() } else { Set<Text>() }
+  @has_open_plan = true
+  Plan { pond: @name, made_at: status.at, reason, start, stop, shortfall: needed - start.size }
+}
+
+// Records that the whole plan was carried out. Read the clock for `at` after the last switch, since
+// the motors' minimum times are counted from it.
+pub fn Pond.confirm(edit self, take plan: Plan, at: MonotonicTime) {
+  require @is_waiting_for(plan), at >= plan.made_at
+
+  claim not @has_open_plan and @reported_at == at and @motors.size == old @motors.size
+  claim every name, before in old @motors {
+    @motors.get(name) is some(motor)
+      and motor.follows(before, at)
+      and motor.state
+        == if (old plan.start).has(name) {
+          :running
+        } else if (old plan.stop).has(name) {
+          :stopped
+        } else {
+          before.state
+        }
+  }
+
+  Plan { start, stop, .. } = take plan
+  for name, edit motor in @motors {
+    if start.has(name) {
+      motor.record(:running, at)
+    } else if stop.has(name) {
+      motor.record(:stopped, at)
+    }
+  }
+
+  @reported_at = at
+  @has_open_plan = false
+}
+
+// Drops the plan, and leaves the record as it was. If some of the plan was carried out, follow this
+// with a `report` of the motors as they now are.
+pub fn Pond.cancel(edit self, take plan: Plan) {
+  require @is_waiting_for(plan)
+
+  claim not @has_open_plan and @reported_at == old @reported_at and identical(@motors, old @motors)
+
+  Plan { .. } = take plan
+  @has_open_plan = false
+}
+
+// Whether this is the pond that made the plan. Ponds are told apart by their names.
+pub fn Pond.is_waiting_for(self, plan: Plan) -> Bool {
+  @has_open_plan and plan.pond == @name and plan.made_at == @reported_at
+}
+
+pub fn Pond.running_count(self) -> Size { @motors.count((_, motor) => motor.state is :running) }
+
+// Returns how many aerators should be running at the least, and why.
+fn Pond.demand(self, status: Status) -> (Reason, Size) {
+  // A failed probe could be hiding a collapse, and wasted power costs less than a dead pond.
+  oxygen = status.oxygen else return (:no_reading, @motors.size)
+  if oxygen > @thresholds.high { return (:high_oxygen, 0) }
+  if oxygen >= @thresholds.low { return (:between_thresholds, 0) }
+  (:low_oxygen, @thresholds.aerators_for(oxygen, @motors.size))
+}
+
+fn Pond.choose_starts(self, needed: Size) -> Set<Text> {
+  ready = @motors.filter((_, motor) => motor.may_start(@reported_at)).keys()
+  Set.of(ready.first_items(needed))
+}
+
+fn Pond.choose_stops(self) -> Set<Text> {
+  Set.of(@motors.filter((_, motor) => motor.may_stop(@reported_at)).keys())
+}
+
 // The claims above are written in terms of these definitions.
 
 pub spec fn Pond.accepts(self, states: Map<Text, MotorState>, at: MonotonicTime) -> Bool {
-  at >= @reported_at and every name: Text { states.has(name) == @motors.has(name) }
+  not @has_open_plan
+    and at >= @reported_at
+    and every name: Text { states.has(name) == @motors.has(name) }
+}
+
+pub spec fn Pond.starts_all_it_may(self, plan: Plan) -> Bool {
+  every name, motor in @motors {
+    if motor.may_start(plan.made_at) { plan.start.has(name) }
+  }
 }
 
 // Every motor is in the state that was reported for it.

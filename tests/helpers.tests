@@ -1,4 +1,4 @@
-import ../aeration { Aerator, MotorState, Pond, Thresholds }
+import ../aeration { Aerator, MotorState, Oxygen, Pond, Reason, Status, Thresholds }
 
 pub const thresholds = Thresholds { critical: 2, low: 4, high: 7 }
 
@@ -19,4 +19,31 @@ pub fn pond_with(a: MotorState, b: MotorState, c: MotorState) -> Pond {
   var pond = new_pond()
   pond.report(states(a, b, c), minute(0))
   pond
+}
+
+// Returns a status in which the motors are as the pond last recorded them.
+pub fn status(pond: Pond, oxygen: Oxygen?, at: MonotonicTime) -> Status {
+  motors = Map.of(pond.motors.entry_list(), entry => (entry.key, entry.value.state))
+  Status { oxygen, motors, at }
+}
+
+pub data Outcome {
+  reason: Reason,
+  start: List<Text> = [],
+  stop: List<Text> = [],
+  shortfall: Int = 0,
+}
+
+// Makes a plan, confirms it at once and returns what it said.
+pub fn carry_out(edit pond: Pond, oxygen: Oxygen?, at: MonotonicTime) -> Outcome {
+  plan = pond.plan(status(pond, oxygen, at))
+  outcome = Outcome {
+    reason: plan.reason,
+    start: plan.start.keys(),
+    stop: plan.stop.keys(),
+    shortfall: plan.shortfall,
+  }
+
+  pond.confirm(take plan, at)
+  outcome
 }

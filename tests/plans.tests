@@ -1,0 +1,46 @@
+import ../aeration { Pond }
+import ./helpers { aerator, carry_out, minute, pond_with, states, status, thresholds }
+
+test "a switch is timed from when it's confirmed" {
+  var pond = pond_with(:running, :stopped, :stopped)
+  plan = pond.plan(status(pond, 9, minute(10)))
+  expect pond.motors["a"].state == :running
+  pond.confirm(take plan, minute(12))
+  expect pond.motors["a"].state == :stopped and pond.motors["a"].since == minute(12)
+}
+
+test "a cancelled plan leaves the record alone, and can be made again at once" {
+  var pond = pond_with(:running, :stopped, :stopped)
+  before = copy pond.motors
+  plan = pond.plan(status(pond, 9, minute(10)))
+  pond.cancel(take plan)
+  expect pond.motors == before
+  expect carry_out(edit pond, 9, minute(10)).stop == ["a"]
+}
+
+test "a plan that was half done is cancelled, and the motors are reported" {
+  var pond = pond_with(:stopped, :stopped, :stopped)
+  plan = pond.plan(status(pond, 3, minute(10)))
+  pond.cancel(take plan)
+  pond.report(states(:running, :unavailable, :stopped), minute(11))
+  expect carry_out(edit pond, 3, minute(11)).start == ["c"]
+  expect carry_out(edit pond, 9, minute(20)).stop == []
+}
+
+test "a pond takes no report and makes no plan while one is open" {
+  var pond = pond_with(:stopped, :stopped, :stopped)
+  plan = pond.plan(status(pond, 3, minute(10)))
+  expect pond.report(states(:stopped, :stopped, :stopped), minute(11)) fails :plan_open
+  expect carry_out(edit pond, 3, minute(11)) fails :plan_open
+  pond.cancel(take plan)
+}
+
+test "a plan can't be confirmed on another pond" {
+  var north = pond_with(:stopped, :stopped, :stopped)
+  var south = Pond("south", thresholds, [aerator("a"), aerator("b"), aerator("c")])
+  north_plan = north.plan(status(north, 3, minute(10)))
+  south_plan = south.plan(status(south, 3, minute(10))) catch e { panic("{e}") }
+  expect not south.is_waiting_for(north_plan)
+  north.cancel(take north_plan)
+  south.cancel(take south_plan)
+}
