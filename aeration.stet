@@ -21,6 +21,9 @@ pub unique type Pond {
   pub readonly motors: Map<Text, Motor>,
   pub readonly reported_at: MonotonicTime,
   pub readonly has_open_plan: Bool,
+
+  // When a plan last asked for each aerator to start, whether or not that plan was carried out.
+  last_asked: Map<Text, MonotonicTime> = Map(),
 }
   claim @thresholds.are_in_order() and @motors.size >= 1
   claim every _, motor in @motors { motor.since <= @reported_at }
@@ -193,6 +196,7 @@ pub fn Pond.plan(edit self, status: Status) -> Plan fails ReportError {
   needed = max(wanted - @running_count(), 0)
   start = @choose_starts(needed)
   stop = if reason is :high_oxygen { @choose_stops() } else { Set<Text>() }
+  for name in start { @last_asked[name] = status.at }
   @has_open_plan = true
   Plan { pond: @name, made_at: status.at, reason, start, stop, shortfall: needed - start.size }
 }
@@ -256,8 +260,11 @@ fn Pond.demand(self, status: Status) -> (Reason, Size) {
   (:low_oxygen, @thresholds.aerators_for(oxygen, @motors.size))
 }
 
+// Aerators take turns. That shares the wear, and keeps one that won't start from being asked for
+// again and again while a good one stands idle.
 fn Pond.choose_starts(self, needed: Size) -> Set<Text> {
-  ready = @motors.filter((_, motor) => motor.may_start(@reported_at)).keys()
+  var ready = @motors.filter((_, motor) => motor.may_start(@reported_at)).keys()
+  ready.sort_by(name => @last_asked.get(name) else MonotonicTime.distant_past())
   Set.of(ready.first_items(needed))
 }
 

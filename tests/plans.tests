@@ -44,3 +44,11 @@ test "a plan can't be confirmed on another pond" {
   north.cancel(take north_plan)
   south.cancel(take south_plan)
 }
+
+test "after a start is cancelled, the next plan tries another aerator" {
+  var pond = pond_with(:stopped, :stopped, :stopped)
+  plan = pond.plan(status(pond, 3.5, minute(10)))
+  expect plan.start.keys() == ["a"]
+  pond.cancel(take plan)
+  expect carry_out(edit pond, 3.5, minute(10)).start == ["b"]
+}

@@ -46,3 +46,11 @@ test "a failed probe calls for every aerator" {
   expect carry_out(edit pond, none, minute(20))
     == Outcome { reason: :no_reading, start: ["c"], shortfall: 1 }
 }
+
+test "aerators take turns to start first" {
+  var pond = pond_with(:stopped, :stopped, :stopped)
+  for round, name in ["a", "b", "c", "a"] {
+    expect carry_out(edit pond, 3.5, minute(60 * round + 10)).start == [name]
+    expect carry_out(edit pond, 9, minute(60 * round + 30)).stop == [name]
+  }
+}
