@@ -3,6 +3,7 @@
 pub module
 
 import ./motor
+import ./night
 import ./oxygen
 
 pub type Aerator = motor.Aerator
@@ -12,12 +13,17 @@ pub type MotorState = motor.MotorState
 pub type MgPerLiter = oxygen.MgPerLiter
 pub type Oxygen = oxygen.Oxygen
 pub type Thresholds = oxygen.Thresholds
+pub type Celsius = night.Celsius
+pub type EarlyStart = night.EarlyStart
+pub type Forecast = night.Forecast
+pub type MetersPerSecond = night.MetersPerSecond
 
 // A pond can't be copied, since two records of the same motors would each allow a switch that the
 // other didn't know of.
 pub unique type Pond {
   pub readonly name: Text,
   pub readonly thresholds: Thresholds,
+  pub readonly early_start: EarlyStart,
   pub readonly motors: Map<Text, Motor>,
   pub readonly reported_at: MonotonicTime,
   pub readonly has_open_plan: Bool,
@@ -25,7 +31,8 @@ pub unique type Pond {
   // When a plan last asked for each aerator to start, whether or not that plan was carried out.
   last_asked: Map<Text, MonotonicTime> = Map(),
 }
-  claim @thresholds.are_in_order() and @motors.size >= 1
+  claim @thresholds.are_in_order() and @thresholds.low < @early_start.below <= @thresholds.high
+  claim 1 <= @early_start.aerators <= @motors.size
   claim every _, motor in @motors { motor.since <= @reported_at }
 
 // What the control program has just read from a pond.
@@ -33,11 +40,13 @@ pub data Status {
   oxygen: Oxygen?,  // This is none if the probe gave no reading that can be trusted.
   motors: Map<Text, MotorState>,
 
-  // Motors are timed by the monotonic clock, so that setting the date can't cut a rest short.
+  // Motors are timed by the monotonic clock, so that setting the date can't cut a rest short. The
+  // wall clock only says whether it's night.
   at: MonotonicTime,
+  wall_clock: Moment,
 }
 
-pub type Reason = no_reading | low_oxygen | between_thresholds | high_oxygen
+pub type Reason = no_reading | low_oxygen | calm_warm_night | between_thresholds | high_oxygen
 
 // The aerators to switch now. The pond that made the plan has to confirm or cancel it.
 pub unique type Plan {
@@ -51,7 +60,12 @@ pub unique type Plan {
   pub readonly shortfall: Size,
 } must finish
 
-pub type SetupError = thresholds_out_of_order | no_aerators | duplicate_aerator(Text)
+pub type SetupError =
+  | thresholds_out_of_order
+  | no_aerators
+  | duplicate_aerator(Text)
+  | early_level_out_of_range
+  | early_count_out_of_range
 
 SetupError is Shown {
   fn text(self) -> Text {
@@ -59,6 +73,8 @@ SetupError is Shown {
       :thresholds_out_of_order => "the thresholds must be in the order critical < low < high"
       :no_aerators => "a pond needs at least one aerator"
       :duplicate_aerator(name) => "two aerators are named {name}"
+      :early_level_out_of_range => "an early start's level must be above low, and not above high"
+      :early_count_out_of_range => "an early start must be of at least one aerator, and at most all"
     }
   }
 }
@@ -76,7 +92,12 @@ ReportError is Shown {
   }
 }
 
-pub fn Pond.new(name: Str, thresholds: Thresholds, aerators: [Aerator]) -> Pond fails SetupError {
+pub fn Pond.new(
+  name: Str,
+  thresholds: Thresholds,
+  early_start: EarlyStart,
+  aerators: [Aerator],
+) -> Pond fails SetupError {
   // Each motor is held to its own aerator's times.
   claim if succeeds {
     every aerator in aerators {
@@ -88,18 +109,30 @@ pub fn Pond.new(name: Str, thresholds: Thresholds, aerators: [Aerator]) -> Pond 
   }
 
   claim if succeeds {
-    result.thresholds == thresholds and result.motors.size == aerators.size
+    result.thresholds == thresholds
+      and result.early_start == early_start
+      and result.motors.size == aerators.size
   }
 
   if not thresholds.are_in_order() { fail :thresholds_out_of_order }
   if aerators.is_empty() { fail :no_aerators }
+  if not (thresholds.low < early_start.below <= thresholds.high) { fail :early_level_out_of_range }
+  if not (1 <= early_start.aerators <= aerators.size) { fail :early_count_out_of_range }
+
   var motors = Map<Text, Motor>()
   for aerator in aerators {
     if motors.has(aerator.name) { fail :duplicate_aerator(aerator.name) }
     motors[aerator.name] = Motor(aerator)
   }
 
-  Pond { name, thresholds, motors, reported_at: MonotonicTime.distant_past(), has_open_plan: false }
+  Pond {
+    name,
+    thresholds,
+    early_start,
+    motors,
+    reported_at: MonotonicTime.distant_past(),
+    has_open_plan: false,
+  }
 }
 
 // Records the state of every motor in the pond. One that has changed, whoever switched it, begins
@@ -126,7 +159,11 @@ pub fn Pond.report(edit self, states: Map<Text, MotorState>, at: MonotonicTime) 
 }
 
 // Records the motors' states as `report` does, and then decides which of them to switch.
-pub fn Pond.plan(edit self, status: Status) -> Plan fails ReportError {
+//
+// `lookup` returns tonight's forecast, or none if it has none. It's called at most once, and never
+// while the reading itself calls for another aerator, so a slow weather service can't delay that.
+pub fn Pond.plan(edit self, status: Status, lookup: readonly fn() -> Forecast?) -> Plan
+    fails ReportError {
   claim succeeds == (old self).accepts(status.motors, status.at)
   claim if fails { identical(self, old self) }
 
@@ -165,16 +202,39 @@ pub fn Pond.plan(edit self, status: Status) -> Plan fails ReportError {
     }
   }
 
-  // Nothing starts between the thresholds.
+  // Between the thresholds, only the forecast of a calm, warm night starts a motor.
   claim if succeeds and status.oxygen is some(oxygen) and oxygen >= @thresholds.low {
-    result.start.is_empty()
+    result.start.is_empty() or result.reason is :calm_warm_night
   }
 
-  // Low oxygen starts as many as it takes to reach what the reading calls for, and no more. The
-  // plan falls short of that only if it starts every motor that may start.
-  claim if succeeds and status.oxygen is some(oxygen) and oxygen < @thresholds.low {
-    result.start.size + result.shortfall
-      == max(@thresholds.aerators_for(oxygen, @motors.size) - @running_count(), 0)
+  claim if succeeds {
+    (result.reason is :calm_warm_night) == any ask(_) returned answer {
+      answer is some(forecast)
+        and forecast.dusk <= status.wall_clock < forecast.dawn
+        and forecast.wind <= @early_start.max_wind
+        and forecast.temperature >= @early_start.min_temperature
+    }
+  }
+
+  // The forecast is asked for just when it could add an aerator and the reading alone adds none.
+  claim if succeeds and status.oxygen is some(oxygen) {
+    ask.calls.size == Int(
+      oxygen < @early_start.below
+        and @thresholds.aerators_for(oxygen, @motors.size)
+          <= @running_count()
+          < @early_start.aerators
+    )
+  }
+
+  // A plan starts as many as it takes to reach what's called for, and no more. It falls short of
+  // that only if it starts every motor that may start.
+  claim if succeeds and status.oxygen is some(oxygen) {
+    if result.reason is :calm_warm_night {
+      result.start.size + result.shortfall == @early_start.aerators - @running_count()
+    } else {
+      result.start.size + result.shortfall
+        == max(@thresholds.aerators_for(oxygen, @motors.size) - @running_count(), 0)
+    }
   }
 
   claim if succeeds and result.shortfall > 0 { @starts_all_it_may(result) }
@@ -192,7 +252,7 @@ pub fn Pond.plan(edit self, status: Status) -> Plan fails ReportError {
   }
 
   @report(status.motors, status.at)
-  (reason, wanted) = @demand(status)
+  (reason, wanted) = @demand(status, lookup)
   needed = max(wanted - @running_count(), 0)
   start = @choose_starts(needed)
   stop = if reason is :high_oxygen { @choose_stops() } else { Set<Text>() }
@@ -252,13 +312,25 @@ pub fn Pond.is_waiting_for(self, plan: Plan) -> Bool {
 pub fn Pond.running_count(self) -> Size { @motors.count((_, motor) => motor.state is :running) }
 
 // Returns how many aerators should be running at the least, and why.
-fn Pond.demand(self, status: Status) -> (Reason, Size) {
+fn Pond.demand(self, status: Status, lookup: readonly fn() -> Forecast?) -> (Reason, Size) {
   // A failed probe could be hiding a collapse, and wasted power costs less than a dead pond.
   oxygen = status.oxygen else return (:no_reading, @motors.size)
   if oxygen > @thresholds.high { return (:high_oxygen, 0) }
-  if oxygen >= @thresholds.low { return (:between_thresholds, 0) }
-  (:low_oxygen, @thresholds.aerators_for(oxygen, @motors.size))
+
+  by_reading = @thresholds.aerators_for(oxygen, @motors.size)
+  forecast_matters =
+    oxygen < @early_start.below and by_reading <= @running_count() < @early_start.aerators
+  if forecast_matters
+      and ask(lookup) is some(forecast)
+      and @early_start.applies(forecast, status.wall_clock) {
+    return (:calm_warm_night, @early_start.aerators)
+  }
+
+  (if oxygen < @thresholds.low { :low_oxygen } else { :between_thresholds }, by_reading)
 }
+
+// The lookup is only called through this, since a claim can't name the calls of a parameter.
+fn ask(lookup: readonly fn() -> Forecast?) -> Forecast? { lookup() }
 
 // Aerators take turns. That shares the wear, and keeps one that won't start from being asked for
 // again and again while a good one stands idle.

@@ -1,9 +1,11 @@
 import ../aeration { Pond }
-import ./helpers { aerator, carry_out, minute, pond_with, states, status, thresholds }
+import ./helpers {
+  aerator, carry_out, early_start, minute, no_forecast, pond_with, states, status, thresholds,
+}
 
 test "a switch is timed from when it's confirmed" {
   var pond = pond_with(:running, :stopped, :stopped)
-  plan = pond.plan(status(pond, 9, minute(10)))
+  plan = pond.plan(status(pond, 9, minute(10)), no_forecast)
   expect pond.motors["a"].state == :running
   pond.confirm(take plan, minute(12))
   expect pond.motors["a"].state == :stopped and pond.motors["a"].since == minute(12)
@@ -12,7 +14,7 @@ test "a switch is timed from when it's confirmed" {
 test "a cancelled plan leaves the record alone, and can be made again at once" {
   var pond = pond_with(:running, :stopped, :stopped)
   before = copy pond.motors
-  plan = pond.plan(status(pond, 9, minute(10)))
+  plan = pond.plan(status(pond, 9, minute(10)), no_forecast)
   pond.cancel(take plan)
   expect pond.motors == before
   expect carry_out(edit pond, 9, minute(10)).stop == ["a"]
@@ -20,7 +22,7 @@ test "a cancelled plan leaves the record alone, and can be made again at once" {
 
 test "a plan that was half done is cancelled, and the motors are reported" {
   var pond = pond_with(:stopped, :stopped, :stopped)
-  plan = pond.plan(status(pond, 3, minute(10)))
+  plan = pond.plan(status(pond, 3, minute(10)), no_forecast)
   pond.cancel(take plan)
   pond.report(states(:running, :unavailable, :stopped), minute(11))
   expect carry_out(edit pond, 3, minute(11)).start == ["c"]
@@ -29,7 +31,7 @@ test "a plan that was half done is cancelled, and the motors are reported" {
 
 test "a pond takes no report and makes no plan while one is open" {
   var pond = pond_with(:stopped, :stopped, :stopped)
-  plan = pond.plan(status(pond, 3, minute(10)))
+  plan = pond.plan(status(pond, 3, minute(10)), no_forecast)
   expect pond.report(states(:stopped, :stopped, :stopped), minute(11)) fails :plan_open
   expect carry_out(edit pond, 3, minute(11)) fails :plan_open
   pond.cancel(take plan)
@@ -37,9 +39,9 @@ test "a pond takes no report and makes no plan while one is open" {
 
 test "a plan can't be confirmed on another pond" {
   var north = pond_with(:stopped, :stopped, :stopped)
-  var south = Pond("south", thresholds, [aerator("a"), aerator("b"), aerator("c")])
-  north_plan = north.plan(status(north, 3, minute(10)))
-  south_plan = south.plan(status(south, 3, minute(10))) catch e { panic("{e}") }
+  var south = Pond("south", thresholds, early_start, [aerator("a"), aerator("b"), aerator("c")])
+  north_plan = north.plan(status(north, 3, minute(10)), no_forecast)
+  south_plan = south.plan(status(south, 3, minute(10)), no_forecast) catch e { panic("{e}") }
   expect not south.is_waiting_for(north_plan)
   north.cancel(take north_plan)
   south.cancel(take south_plan)
@@ -47,7 +49,7 @@ test "a plan can't be confirmed on another pond" {
 
 test "after a start is cancelled, the next plan tries another aerator" {
   var pond = pond_with(:stopped, :stopped, :stopped)
-  plan = pond.plan(status(pond, 3.5, minute(10)))
+  plan = pond.plan(status(pond, 3.5, minute(10)), no_forecast)
   expect plan.start.keys() == ["a"]
   pond.cancel(take plan)
   expect carry_out(edit pond, 3.5, minute(10)).start == ["b"]

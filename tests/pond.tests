@@ -1,11 +1,23 @@
-import ../aeration { Pond, Thresholds }
-import ./helpers { aerator, minute, pond_with, states, thresholds }
+import ../aeration { EarlyStart, Pond, Thresholds }
+import ./helpers { aerator, early_start, minute, pond_with, states, thresholds }
 
 test "a pond that couldn't be controlled is refused" {
   crossed = Thresholds { ..thresholds, high: 3 }
-  expect Pond("north", crossed, [aerator("a")]) fails :thresholds_out_of_order
-  expect Pond("north", thresholds, []) fails :no_aerators
-  expect Pond("north", thresholds, [aerator("a"), aerator("a")]) fails :duplicate_aerator("a")
+  expect Pond("north", crossed, early_start, [aerator("a")]) fails :thresholds_out_of_order
+  expect Pond("north", thresholds, early_start, []) fails :no_aerators
+  expect Pond("north", thresholds, early_start, [
+    aerator("a"),
+    aerator("a"),
+  ]) fails :duplicate_aerator("a")
+}
+
+test "an early start that the pond couldn't make is refused" {
+  aerators = [aerator("a"), aerator("b")]
+  bad_level = EarlyStart { ..early_start, below: each(4, 7.01) }
+  expect Pond("north", thresholds, bad_level, aerators) fails :early_level_out_of_range
+  bad_count = EarlyStart { ..early_start, aerators: each(0, 3) }
+  expect Pond("north", thresholds, bad_count, aerators) fails :early_count_out_of_range
+  expect Pond("north", thresholds, EarlyStart { ..early_start, below: 7 }, aerators) succeeds
 }
 
 test "a report restarts the timers of just the motors that changed" {

@@ -1,0 +1,78 @@
+import ../aeration { Forecast, Oxygen, Pond }
+import ./helpers { Outcome, carry_out, minute, pond_with, status, wall_minute }
+
+// This night is only just calm and warm enough.
+const tonight = Forecast { dusk: wall_minute(60), dawn: wall_minute(600), wind: 2, temperature: 24 }
+
+test "a calm, warm night starts aerators before oxygen is low" {
+  var pond = pond_with(:stopped, :stopped, :stopped)
+  expect carry_out(edit pond, 5.99, each(minute(60), minute(600) - 1us), tonight)
+    == Outcome { reason: :calm_warm_night, start: ["a", "b"] }
+}
+
+test "a breeze, a cool night or no forecast starts nothing" {
+  var pond = pond_with(:stopped, :stopped, :stopped)
+  forecasts: List<Forecast?> = [
+    Forecast { ..tonight, wind: 2.1 },
+    Forecast { ..tonight, temperature: 23.9 },
+    none,
+  ]
+  expect carry_out(edit pond, 5, minute(100), forecasts[each(0..3)])
+    == Outcome { reason: :between_thresholds }
+}
+
+test "a forecast counts only during its own night" {
+  var pond = pond_with(:stopped, :stopped, :stopped)
+  at = each(minute(60) - 1us, minute(600), minute(100) + 24h)
+  expect carry_out(edit pond, 5, at, tonight) == Outcome { reason: :between_thresholds }
+}
+
+test "an early start waits for the minimum rest" {
+  var pond = pond_with(:running, :running, :stopped)
+  expect carry_out(edit pond, 8, minute(100), tonight).stop == ["a", "b"]
+  expect carry_out(edit pond, 5, minute(104), tonight)
+    == Outcome { reason: :calm_warm_night, start: ["c"], shortfall: 1 }
+}
+
+test "a pond near the high threshold doesn't hunt on and off all night" {
+  var pond = pond_with(:running, :running, :stopped)
+  expect carry_out(edit pond, 7.01, minute(100), tonight).stop == ["a", "b"]
+  expect carry_out(edit pond, each(7, 6), minute(200), tonight).start == []
+}
+
+test "aerators that started early run on past dawn, until oxygen is high" {
+  var pond = pond_with(:stopped, :stopped, :stopped)
+  expect carry_out(edit pond, 5, minute(100), tonight).start == ["a", "b"]
+  expect carry_out(edit pond, 6.5, minute(700), tonight).stop == []
+  expect carry_out(edit pond, 7.5, minute(800), tonight).stop == ["a", "b"]
+}
+
+test "a pond that's already low at dusk gets its early aerators too, one plan later" {
+  var pond = pond_with(:stopped, :stopped, :stopped)
+  expect carry_out(edit pond, 3.9, minute(60), tonight)
+    == Outcome { reason: :low_oxygen, start: ["a"] }
+  expect carry_out(edit pond, 3.9, minute(61), tonight)
+    == Outcome { reason: :calm_warm_night, start: ["b"] }
+}
+
+port Weather {
+  tonight() readonly -> Forecast?
+}
+
+fn lookups_for(edit pond: Pond, oxygen: Oxygen?) -> Int {
+  plan = pond.plan(status(pond, oxygen, minute(100)), () => Weather.tonight())
+  pond.cancel(take plan)
+  Weather.tonight.calls.size
+}
+
+test "the forecast is looked up once if it could start an aerator" {
+  var pond = pond_with(:stopped, :stopped, :stopped)
+  Weather.tonight.answer_next(tonight)
+  expect lookups_for(edit pond, 5) == 1
+}
+
+test "an urgent start doesn't wait for the weather service, and nor does a stop" {
+  var pond = pond_with(:stopped, :stopped, :stopped)
+  expect lookups_for(edit pond, each(3.99, 0, 9)) == 0
+  expect lookups_for(edit pond, none) == 0
+}
