@@ -2,6 +2,9 @@
 
 pub module
 
+// A crash in the control program would leave every pond unwatched.
+must not panic
+
 import ./motor
 import ./night
 import ./oxygen
@@ -252,13 +255,8 @@ pub fn Pond.plan(edit self, status: Status, lookup: readonly fn() -> Forecast?) 
   }
 
   @report(status.motors, status.at)
-  (reason, wanted) = @demand(status, lookup)
-  needed = max(wanted - @running_count(), 0)
-  start = @choose_starts(needed)
-  stop = if reason is :high_oxygen { @choose_stops() } else { Set<Text>() }
-  for name in start { @last_asked[name] = status.at }
-  @has_open_plan = true
-  Plan { pond: @name, made_at: status.at, reason, start, stop, shortfall: needed - start.size }
+  forecast = if @needs_forecast(status) { ask(lookup) } else { none }
+  @open_plan(status, forecast)
 }
 
 // Records that the whole plan was carried out. Read the clock for `at` after the last switch, since
@@ -311,26 +309,39 @@ pub fn Pond.is_waiting_for(self, plan: Plan) -> Bool {
 
 pub fn Pond.running_count(self) -> Size { @motors.count((_, motor) => motor.state is :running) }
 
-// Returns how many aerators should be running at the least, and why.
-fn Pond.demand(self, status: Status, lookup: readonly fn() -> Forecast?) -> (Reason, Size) {
-  // A failed probe could be hiding a collapse, and wasted power costs less than a dead pond.
-  oxygen = status.oxygen else return (:no_reading, @motors.size)
-  if oxygen > @thresholds.high { return (:high_oxygen, 0) }
-
+// Whether a calm, warm night would call for another aerator, where the reading alone doesn't.
+fn Pond.needs_forecast(self, status: Status) -> Bool {
+  oxygen = status.oxygen else return false
   by_reading = @thresholds.aerators_for(oxygen, @motors.size)
-  forecast_matters =
-    oxygen < @early_start.below and by_reading <= @running_count() < @early_start.aerators
-  if forecast_matters
-      and ask(lookup) is some(forecast)
-      and @early_start.applies(forecast, status.wall_clock) {
-    return (:calm_warm_night, @early_start.aerators)
-  }
-
-  (if oxygen < @thresholds.low { :low_oxygen } else { :between_thresholds }, by_reading)
+  oxygen < @early_start.below and by_reading <= @running_count() < @early_start.aerators
 }
 
 // The lookup is only called through this, since a claim can't name the calls of a parameter.
 fn ask(lookup: readonly fn() -> Forecast?) -> Forecast? { lookup() }
+
+fn Pond.open_plan(edit self, status: Status, forecast: Forecast?) -> Plan {
+  (reason, wanted) = @demand(status, forecast)
+  needed = max(wanted - @running_count(), 0)
+  start = @choose_starts(needed)
+  stop = if reason is :high_oxygen { @choose_stops() } else { Set<Text>() }
+  for name in start { @last_asked[name] = status.at }
+  @has_open_plan = true
+  Plan { pond: @name, made_at: status.at, reason, start, stop, shortfall: needed - start.size }
+}
+
+// Returns how many aerators should be running at the least, and why. There's only a forecast if
+// `needs_forecast` asked for one.
+fn Pond.demand(self, status: Status, forecast: Forecast?) -> (Reason, Size) {
+  // A failed probe could be hiding a collapse, and wasted power costs less than a dead pond.
+  oxygen = status.oxygen else return (:no_reading, @motors.size)
+  if oxygen > @thresholds.high { return (:high_oxygen, 0) }
+  if forecast is some(tonight) and @early_start.applies(tonight, status.wall_clock) {
+    return (:calm_warm_night, @early_start.aerators)
+  }
+
+  if oxygen >= @thresholds.low { return (:between_thresholds, 0) }
+  (:low_oxygen, @thresholds.aerators_for(oxygen, @motors.size))
+}
 
 // Aerators take turns. That shares the wear, and keeps one that won't start from being asked for
 // again and again while a good one stands idle.

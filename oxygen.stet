@@ -27,7 +27,7 @@ internal fn Thresholds.aerators_for(self, oxygen: Oxygen, installed: Size) -> Si
   if oxygen <= @critical { return installed }
   fall = @low.units - oxygen.units
   whole_fall = @low.units - @critical.units
-  1 + (installed - 1) * fall / whole_fall
+  1 + Int(i128(installed - 1) * fall / whole_fall)
 }
 
 pub proof fn less_oxygen_never_gets_less_air(
