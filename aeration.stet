@@ -101,6 +101,8 @@ pub fn Pond.new(
   early_start: EarlyStart,
   aerators: [Aerator],
 ) -> Pond fails SetupError {
+  claim if succeeds { not result.has_open_plan }
+
   // Each motor is held to its own aerator's times.
   claim if succeeds {
     every aerator in aerators {
@@ -108,6 +110,7 @@ pub fn Pond.new(
         and motor.min_run == aerator.min_run
         and motor.min_rest == aerator.min_rest
         and motor.state is :unavailable
+        and motor.since == MonotonicTime.distant_past()
     }
   }
 

@@ -1,0 +1,65 @@
+// A law about any run of calls. This file is only here for its proof, and users can't import it.
+
+import ./aeration { Aerator, Forecast, Motor, MotorState, Pond, Status }
+
+pub type Step = report(Map<Text, MotorState>, MonotonicTime) | plan(Status, Forecast?, Ending)
+
+pub type Ending = confirm(MonotonicTime) | cancel
+
+// The caller's own note of one motor, which it keeps without looking at the pond's record.
+type Logbook { state: MotorState, changed_at: MonotonicTime }
+
+fn Logbook.write(edit self, state: MotorState, at: MonotonicTime) {
+  if state != @state { self = Logbook { state, changed_at: at } }
+}
+
+// Runs a pond through any steps, and watches any one of its aerators. By the logbook, that motor is
+// never switched too soon, and the pond's record of it never differs from the logbook.
+pub fn motor_is_protected(edit pond: Pond, watched: Aerator, steps: [Step]) -> Bool {
+  // This is how `Pond.new` leaves it.
+  require not pond.has_open_plan, pond.motors.get(watched.name) == Motor(watched)
+
+  claim result
+
+  var log = Logbook { state: :unavailable, changed_at: MonotonicTime.distant_past() }
+  name = watched.name
+  for step in steps {
+    invariant not pond.has_open_plan
+    invariant pond.motors.get(name) is some(motor)
+      and motor.min_run == watched.min_run
+      and motor.min_rest == watched.min_rest
+      and motor.state == log.state
+      and motor.since == log.changed_at
+
+    match step {
+      :report(states, at) => {
+        pond.report(states, at) catch _ { continue }
+        log.write(states[name], at)
+      }
+      :plan(status, forecast, ending) => {
+        plan = pond.plan(status, () => forecast) catch _ { continue }
+        log.write(status.motors[name], status.at)
+        starts = plan.start.has(name)
+        stops = plan.stop.has(name)
+        elapsed = status.at - log.changed_at
+        has_rested = log.state is :stopped and elapsed >= watched.min_rest
+        has_run = log.state is :running and elapsed >= watched.min_run
+
+        match ending {
+          :confirm(at) => {
+            pond.confirm(take plan, at)
+            if starts { log.write(:running, at) }
+            if stops { log.write(:stopped, at) }
+          }
+          :cancel => pond.cancel(take plan)
+        }
+
+        if (starts and not has_rested) or (stops and not has_run) { return false }
+      }
+    }
+
+    if pond.motors[name].state != log.state { return false }
+  }
+
+  true
+}
