@@ -1,0 +1,111 @@
+// Compares a pond with a plain model of the rules, which calls none of the package's code.
+
+import ../aeration {
+  Aerator, Celsius, EarlyStart, Forecast, MetersPerSecond, MotorState, Oxygen, Plan, Pond, Status,
+}
+import ./helpers { early_start, minute, thresholds, wall_minute }
+
+type Count = Int where 1 <= it <= 5
+type Minutes = Int where 0 <= it <= 12
+type Hundredths = Int where 0 <= it <= 900  // An oxygen reading.
+
+table Weather    | wind: Int | temperature: Int {
+  still_and_warm | 1         | 28
+  still_and_cool | 1         | 12
+  windy_and_warm | 8         | 28
+}
+
+data Round {
+  wait: Minutes,
+  oxygen: Hundredths?,
+  weather: Weather?,
+  is_night: Bool,
+
+  // A motor that changed behind the pond's back.
+  surprise: (Count, MotorState)?,
+
+  // How long the plan took to carry out, or none if it was cancelled.
+  switching: Minutes?,
+}
+
+data ModelMotor { name: Text, run: Int, rest: Int, state: MotorState = :stopped, since: Int = 0 }
+
+fn ModelMotor.become(edit self, state: MotorState, now: Int) {
+  if state != @state { self = ModelMotor { ..self, state, since: now } }
+}
+
+// The thresholds are 2, 4 and 7 mg/L, and an early start is made below 6.
+fn called_for(round: Round, installed: Int, running: Int, early: Int) -> Int {
+  oxygen = round.oxygen else return installed
+  var count = 0
+  for k in 0..installed {
+    if oxygen < 400 and (400 - oxygen) * (installed - 1) >= 200 * k { count += 1 }
+  }
+
+  is_risky = round.is_night and round.weather == :still_and_warm and oxygen < 600
+  if is_risky and count <= running { max(count, early) } else { count }
+}
+
+fn check_plan(plan: Plan, motors: [ModelMotor], round: Round, now: Int, early: Int) {
+  rested = motors.filter(m => m.state == :stopped and now >= m.since + m.rest).map(m => m.name)
+  has_run = motors.filter(m => m.state == :running and now >= m.since + m.run).map(m => m.name)
+  running = motors.count(m => m.state == :running)
+  missing = max(called_for(round, motors.size, running, early) - running, 0)
+  is_high = round.oxygen is some(oxygen) and oxygen > 700
+
+  expect plan.start.all(name => rested.has(name))
+  expect plan.start.size == min(missing, rested.size)
+  expect plan.shortfall == missing - plan.start.size
+  expect plan.stop.keys() == if is_high { has_run } else { [] }
+}
+
+fn forecast_for(round: Round, now: Int) -> Forecast? {
+  weather = try round.weather
+  dusk = wall_minute(if round.is_night { now } else { now + 1 })
+  Forecast {
+    dusk,
+    dawn: dusk + 8h,
+    wind: MetersPerSecond(weather.wind),
+    temperature: Celsius(weather.temperature),
+  }
+}
+
+test "a pond agrees with the model" (installed: Count, early_count: Count, rounds: List<Round>) {
+  var motors =
+    List.filled_by(installed, i => ModelMotor { name: "m{i}", run: 3 * i, rest: 8 - 2 * i })
+  early = min(early_count, installed)
+  aerators = motors.map(m => Aerator { name: m.name, min_run: m.run * 1m, min_rest: m.rest * 1m })
+  var pond = Pond("north", thresholds, EarlyStart { ..early_start, aerators: early }, aerators)
+  pond.report(Map.of(motors, m => (m.name, m.state)), minute(0))
+
+  var now = 0
+  for round in rounds {
+    now += round.wait
+    if round.surprise is some((pick, state)) { motors[pick % installed].become(state, now) }
+    status = Status {
+      oxygen: round.oxygen.map(hundredths => Oxygen.units(hundredths)),
+      motors: Map.of(motors, m => (m.name, m.state)),
+      at: minute(now),
+      wall_clock: wall_minute(now),
+    }
+
+    plan = pond.plan(status, () => forecast_for(round, now))
+    check_plan(plan, motors, round, now, early)
+    if round.switching is some(delay) {
+      now += delay
+      for edit motor in motors {
+        if plan.start.has(motor.name) { motor.become(:running, now) }
+        if plan.stop.has(motor.name) { motor.become(:stopped, now) }
+      }
+
+      pond.confirm(take plan, minute(now))
+    } else {
+      pond.cancel(take plan)
+    }
+
+    for motor in motors {
+      expect pond.motors[motor.name].state == motor.state
+      expect pond.motors[motor.name].since == minute(motor.since)
+    }
+  }
+}
