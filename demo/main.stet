@@ -1,0 +1,97 @@
+// A control program that takes two ponds through a calm, warm night. The ponds are simulated, so
+// replace `Site` with your own probes and relays.
+
+import aeration {
+  Aerator, EarlyStart, Forecast, MgPerLiter, MotorState, Oxygen, Pond, Status, Thresholds,
+}
+import time
+
+// The water and the machinery of one pond.
+type Site {
+  name: Text,
+  oxygen: MgPerLiter,
+  uptake: MgPerLiter,  // What the fish and algae use in five minutes of darkness.
+  motors: Map<Text, MotorState>,
+  jammed: Text? = none,
+}
+
+type Jammed { aerator: Text }
+
+fn Site.switch(edit self, aerator: Str, state: MotorState) {
+  if @jammed == aerator {
+    @motors[aerator] = :unavailable
+    fail Jammed { aerator }
+  }
+
+  @motors[aerator] = state
+}
+
+fn Site.pass_five_minutes(edit self, is_dark: Bool) {
+  per_aerator: MgPerLiter = 0.03
+  @oxygen += per_aerator * @motors.count((_, state) => state is :running)
+  @oxygen += if is_dark { -@uptake } else { 0.1 }
+}
+
+// One round for one pond. A real program reads `at` from Clock.monotonic(), again after switching,
+// and `wall_clock` from Clock.now().
+fn control(
+  edit pond: Pond,
+  edit site: Site,
+  at: MonotonicTime,
+  wall_clock: Moment,
+  tonight: Forecast,
+) {
+  status = Status { oxygen: Oxygen.of(site.oxygen), motors: site.motors, at, wall_clock }
+  plan = pond.plan(status, () => tonight)
+  label = "{time.time_of_day(wall_clock)} {pond.name} {site.oxygen} mg/L"
+
+  {
+    for name in plan.start { site.switch(name, :running) }
+    for name in plan.stop { site.switch(name, :stopped) }
+  } catch e {
+    Console.print("{label}: {e.aerator} is jammed, so the plan is cancelled")
+    pond.cancel(take plan)
+    pond.report(site.motors, at)
+    return
+  }
+
+  for name in plan.start {
+    Console.print("{label}: started {name} ({plan.reason.name})")
+  }
+
+  for name in plan.stop {
+    Console.print("{label}: stopped {name} ({plan.reason.name})")
+  }
+
+  if plan.shortfall > 0 {
+    Console.print("{label}: ALARM, short of {plan.shortfall.with_noun("aerator", "aerators")}")
+  }
+
+  pond.confirm(take plan, at)
+}
+
+fn main() {
+  thresholds = Thresholds { critical: 2, low: 4, high: 7 }
+  early_start = EarlyStart { max_wind: 2, min_temperature: 24, aerators: 1, below: 6 }
+  aerators =
+    ["paddle 1", "paddle 2", "paddle 3"].map(name => Aerator { name, min_run: 20m, min_rest: 10m })
+  all_stopped = Map.of(aerators, aerator => (aerator.name, MotorState.stopped))
+
+  var sites: List<Site> = [
+    Site { name: "north", oxygen: 8, uptake: 0.08, motors: all_stopped },
+    Site { name: "south", oxygen: 7, uptake: 0.05, motors: all_stopped, jammed: "paddle 1" },
+  ]
+
+  var ponds = sites.map(site => Pond(site.name, thresholds, early_start, aerators))
+
+  dusk = Moment.epoch() + 20h
+  tonight = Forecast { dusk, dawn: dusk + 10h, wind: 0.5, temperature: 27 }
+  began = Clock.monotonic()
+  for round in 0..14 * 12 {
+    elapsed = round * 5m
+    for i, edit site in sites {
+      control(edit ponds[i], edit site, began + elapsed, dusk + elapsed, tonight)
+      site.pass_five_minutes(is_dark: dusk + elapsed < tonight.dawn)
+    }
+  }
+}
