@@ -37,6 +37,9 @@ pub unique type Pond {
   claim @thresholds.are_in_order() and @thresholds.low < @early_start.below <= @thresholds.high
   claim 1 <= @early_start.aerators <= @motors.size
   claim every _, motor in @motors { motor.since <= @reported_at }
+  claim every pub method {
+    @name == old @name and @thresholds == old @thresholds and @early_start == old @early_start
+  }
 
 // What the control program has just read from a pond.
 pub data Status {
@@ -183,17 +186,13 @@ pub fn Pond.plan(edit self, status: Status, lookup: readonly fn() -> Forecast?) 
   // No motor is started before its minimum rest is over, or stopped before its minimum run is.
   claim if succeeds {
     every name in result.start {
-      @motors.get(name) is some(motor)
-        and motor.state is :stopped
-        and status.at - motor.since >= motor.min_rest
+      @motors.get(name) is some(motor) and motor.has_rested(status.at)
     }
   }
 
   claim if succeeds {
     every name in result.stop {
-      @motors.get(name) is some(motor)
-        and motor.state is :running
-        and status.at - motor.since >= motor.min_run
+      @motors.get(name) is some(motor) and motor.has_run(status.at)
     }
   }
 
@@ -201,7 +200,7 @@ pub fn Pond.plan(edit self, status: Status, lookup: readonly fn() -> Forecast?) 
   claim if succeeds {
     if status.oxygen is some(oxygen) and oxygen > @thresholds.high {
       result.start.is_empty() and every name, motor in @motors {
-        if motor.may_stop(status.at) { result.stop.has(name) }
+        if motor.has_run(status.at) { result.stop.has(name) }
       }
     } else {
       result.stop.is_empty()
@@ -247,9 +246,9 @@ pub fn Pond.plan(edit self, status: Status, lookup: readonly fn() -> Forecast?) 
 
   // A pond that's low on oxygen is never left without air while it has a motor that may start.
   claim if succeeds and status.oxygen is some(oxygen) and oxygen < @thresholds.low {
-    every _, motor in @motors {
-      if motor.may_start(status.at) { @running_count() + result.start.size >= 1 }
-    }
+    not result.start.is_empty()
+      or (any _, motor in @motors { motor.state is :running })
+      or every _, motor in @motors { not motor.has_rested(status.at) }
   }
 
   // If oxygen is critical or unknown, no motor that may start is left idle.
@@ -310,7 +309,11 @@ pub fn Pond.is_waiting_for(self, plan: Plan) -> Bool {
   @has_open_plan and plan.pond == @name and plan.made_at == @reported_at
 }
 
-pub fn Pond.running_count(self) -> Size { @motors.count((_, motor) => motor.state is :running) }
+pub fn Pond.running_count(self) -> Size {
+  claim result == @motors.values().count(motor => motor.state == :running)
+
+  @motors.count((_, motor) => motor.state is :running)
+}
 
 // Whether a calm, warm night would call for another aerator, where the reading alone doesn't.
 fn Pond.needs_forecast(self, status: Status) -> Bool {
@@ -368,7 +371,7 @@ pub spec fn Pond.accepts(self, states: Map<Text, MotorState>, at: MonotonicTime)
 
 pub spec fn Pond.starts_all_it_may(self, plan: Plan) -> Bool {
   every name, motor in @motors {
-    if motor.may_start(plan.made_at) { plan.start.has(name) }
+    if motor.has_rested(plan.made_at) { plan.start.has(name) }
   }
 }
 

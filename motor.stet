@@ -43,6 +43,15 @@ internal fn Motor.record(edit self, state: MotorState, at: MonotonicTime) {
   @since = at
 }
 
+// Claims use these two in place of `may_start` and `may_stop`, so that a slip in those is caught.
+pub spec fn Motor.has_rested(self, now: MonotonicTime) -> Bool {
+  @state == :stopped and now - @since >= @min_rest
+}
+
+pub spec fn Motor.has_run(self, now: MonotonicTime) -> Bool {
+  @state == :running and now - @since >= @min_run
+}
+
 // A motor keeps its minimum times, and its timer restarts exactly when its state changes.
 pub spec fn Motor.follows(self, before: Motor, at: MonotonicTime) -> Bool {
   @min_run == before.min_run
