@@ -12,3 +12,11 @@
 4. A pond that's low on oxygen gets air, and more as the oxygen falls, if it has a motor that may start. No forecast can prevent that.
 5. Above the high threshold, every motor that has had its minimum run is stopped.
 6. Every plan is confirmed or cancelled, and the record of motor states is always what the caller reported.
+
+## Other rules
+- Aerators take turns. The rested one that has gone longest without being asked to start goes first, and ties go in the order of setup. A cancelled start counts as a turn.
+- A motor that someone else switched, or that comes back from being unavailable, begins a full minimum run or rest at the report that shows it. One that was started by hand is stopped like any other.
+- Aerators that have started stay on until oxygen is above the high threshold, even after dawn or once a failed probe is back.
+- If oxygen is already low on a calm, warm night, the aerators that the reading calls for start first. Any more that the forecast calls for start in the next plan.
+- A pond needs at least one aerator, distinct names for them, `critical < low < below <= high`, and an early start of between one and all of its aerators.
+- Nothing is saved. A control program that restarts makes new ponds.
