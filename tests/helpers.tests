@@ -29,6 +29,13 @@ pub fn pond_with(a: MotorState, b: MotorState, c: MotorState) -> Pond {
   pond
 }
 
+// Returns a pond of that name, whose motors have been stopped since minute 0.
+pub fn named_pond(name: Str) -> Pond {
+  var pond = Pond(name, thresholds, early_start, [aerator("a"), aerator("b"), aerator("c")])
+  pond.report(states(:stopped, :stopped, :stopped), minute(0))
+  pond
+}
+
 // Returns a status in which the motors are as the pond last recorded them.
 pub fn status(pond: Pond, oxygen: Oxygen?, at: MonotonicTime) -> Status {
   motors = Map.of(pond.motors.entry_list(), entry => (entry.key, entry.value.state))
