@@ -28,7 +28,17 @@ data Round {
   switching: Minutes?,
 }
 
-data ModelMotor { name: Text, run: Int, rest: Int, state: MotorState = :stopped, since: Int = 0 }
+// These aren't in alphabetical order, forward or backward.
+const names: List<Text> = ["paddle", "vortex", "jet", "spray", "blower"]
+
+data ModelMotor {
+  name: Text,
+  run: Int,
+  rest: Int,
+  state: MotorState = :stopped,
+  since: Int = 0,
+  last_turn: Int = -1,
+}
 
 fn ModelMotor.become(edit self, state: MotorState, now: Int) {
   if state != @state { self = ModelMotor { ..self, state, since: now } }
@@ -46,6 +56,24 @@ fn called_for(round: Round, installed: Int, running: Int, early: Int) -> Int {
   if is_risky and count <= running { max(count, early) } else { count }
 }
 
+// Picks the rested motor whose last turn is oldest, again and again. The earlier one wins a tie.
+fn next_in_turn(motors: [ModelMotor], count: Int, now: Int) -> List<Text> {
+  var chosen = List<Text>()
+  for _ in 0..count {
+    var best: ModelMotor? = none
+    for motor in motors {
+      is_rested = motor.state == :stopped and now >= motor.since + motor.rest
+      if not is_rested or chosen.has(motor.name) { continue }
+      if best is some(rival) and rival.last_turn <= motor.last_turn { continue }
+      best = motor
+    }
+
+    if best is some(motor) { chosen.push(motor.name) }
+  }
+
+  chosen
+}
+
 fn check_plan(plan: Plan, motors: [ModelMotor], round: Round, now: Int, early: Int) {
   rested = motors.filter(m => m.state == :stopped and now >= m.since + m.rest).map(m => m.name)
   has_run = motors.filter(m => m.state == :running and now >= m.since + m.run).map(m => m.name)
@@ -55,6 +83,7 @@ fn check_plan(plan: Plan, motors: [ModelMotor], round: Round, now: Int, early: I
 
   expect plan.start.all(name => rested.has(name))
   expect plan.start.size == min(missing, rested.size)
+  expect plan.start == Set.of(next_in_turn(motors, missing, now))
   expect plan.shortfall == missing - plan.start.size
   expect plan.stop.keys() == if is_high { has_run } else { [] }
 }
@@ -72,7 +101,7 @@ fn forecast_for(round: Round, now: Int) -> Forecast? {
 
 test "a pond agrees with the model" (installed: Count, early_count: Count, rounds: List<Round>) {
   var motors =
-    List.filled_by(installed, i => ModelMotor { name: "m{i}", run: 3 * i, rest: 8 - 2 * i })
+    List.filled_by(installed, i => ModelMotor { name: names[i], run: 3 * i, rest: 8 - 2 * i })
   early = min(early_count, installed)
   aerators = motors.map(m => Aerator { name: m.name, min_run: m.run * 1m, min_rest: m.rest * 1m })
   var pond = Pond("north", thresholds, EarlyStart { ..early_start, aerators: early }, aerators)
@@ -91,6 +120,10 @@ test "a pond agrees with the model" (installed: Count, early_count: Count, round
 
     plan = pond.plan(status, () => forecast_for(round, now))
     check_plan(plan, motors, round, now, early)
+    for edit motor in motors {
+      if plan.start.has(motor.name) { motor.last_turn = now }
+    }
+
     if round.switching is some(delay) {
       now += delay
       for edit motor in motors {

@@ -1,4 +1,7 @@
-import ./helpers { Outcome, carry_out, minute, new_pond, pond_with, states }
+import ../aeration { MotorState, Pond }
+import ./helpers {
+  Outcome, aerator, carry_out, early_start, minute, new_pond, pond_with, states, thresholds,
+}
 
 test "aerators are added as oxygen falls, and stay on until it's high" {
   var pond = pond_with(:stopped, :stopped, :stopped)
@@ -53,4 +56,15 @@ test "aerators take turns to start first" {
     expect carry_out(edit pond, 3.5, minute(60 * round + 10)).start == [name]
     expect carry_out(edit pond, 9, minute(60 * round + 30)).stop == [name]
   }
+}
+
+test "ties go in the order of setup, and not by name or by the order of a report" {
+  names: List<Text> = ["paddle", "vortex", "jet"]
+  var pond = Pond("north", thresholds, early_start, names.map(aerator))
+  pond.report(Map.of(names.reversed(), name => (name, MotorState.stopped)), minute(0))
+  expect carry_out(edit pond, 3, minute(10)).start == ["paddle", "vortex"]
+  expect carry_out(edit pond, 9, minute(20)).stop == ["paddle", "vortex"]
+
+  // The first two were last asked together, so they tie again.
+  expect carry_out(edit pond, 3, minute(30)).start == ["jet", "paddle"]
 }
