@@ -1,7 +1,9 @@
 // Compares a pond with a plain model of the rules, which calls none of the package's code.
 
+import random
 import ../aeration {
-  Aerator, Celsius, EarlyStart, Forecast, MetersPerSecond, MotorState, Oxygen, Plan, Pond, Status,
+  Aerator, Celsius, EarlyStart, Forecast, MetersPerSecond, MotorState, Oxygen, Plan, Pond, Reason,
+  Status,
 }
 import ./helpers { early_start, minute, thresholds, wall_minute }
 
@@ -44,16 +46,27 @@ fn ModelMotor.become(edit self, state: MotorState, now: Int) {
   if state != @state { self = ModelMotor { ..self, state, since: now } }
 }
 
+data Demand { reason: Reason, count: Int, lookups: Int = 0 }
+
 // The thresholds are 2, 4 and 7 mg/L, and an early start is made below 6.
-fn called_for(round: Round, installed: Int, running: Int, early: Int) -> Int {
-  oxygen = round.oxygen else return installed
+fn called_for(round: Round, installed: Int, running: Int, early: Int) -> Demand {
+  oxygen = round.oxygen else return Demand { reason: :no_reading, count: installed }
+  if oxygen > 700 { return Demand { reason: :high_oxygen, count: 0 } }
   var count = 0
   for k in 0..installed {
     if oxygen < 400 and (400 - oxygen) * (installed - 1) >= 200 * k { count += 1 }
   }
 
-  is_risky = round.is_night and round.weather == :still_and_warm and oxygen < 600
-  if is_risky and count <= running { max(count, early) } else { count }
+  asks = oxygen < 600 and count <= running and running < early
+  if asks and round.is_night and round.weather == :still_and_warm {
+    return Demand { reason: :calm_warm_night, count: early, lookups: 1 }
+  }
+
+  Demand {
+    reason: if oxygen < 400 { :low_oxygen } else { :between_thresholds },
+    count,
+    lookups: Int(asks),
+  }
 }
 
 // Picks the rested motor whose last turn is oldest, again and again. The earlier one wins a tie.
@@ -74,13 +87,16 @@ fn next_in_turn(motors: [ModelMotor], count: Int, now: Int) -> List<Text> {
   chosen
 }
 
-fn check_plan(plan: Plan, motors: [ModelMotor], round: Round, now: Int, early: Int) {
+fn check_plan(plan: Plan, motors: [ModelMotor], round: Round, now: Int, early: Int, lookups: Int) {
   rested = motors.filter(m => m.state == :stopped and now >= m.since + m.rest).map(m => m.name)
   has_run = motors.filter(m => m.state == :running and now >= m.since + m.run).map(m => m.name)
   running = motors.count(m => m.state == :running)
-  missing = max(called_for(round, motors.size, running, early) - running, 0)
+  demand = called_for(round, motors.size, running, early)
+  missing = max(demand.count - running, 0)
   is_high = round.oxygen is some(oxygen) and oxygen > 700
 
+  expect plan.reason == demand.reason
+  expect lookups == demand.lookups
   expect plan.start.all(name => rested.has(name))
   expect plan.start.size == min(missing, rested.size)
   expect plan.start == Set.of(next_in_turn(motors, missing, now))
@@ -88,7 +104,13 @@ fn check_plan(plan: Plan, motors: [ModelMotor], round: Round, now: Int, early: I
   expect plan.stop.keys() == if is_high { has_run } else { [] }
 }
 
+// A lookup can't edit a counter, so it calls this to be counted.
+port Lookups {
+  note() readonly
+}
+
 fn forecast_for(round: Round, now: Int) -> Forecast? {
+  Lookups.note()
   weather = try round.weather
   dusk = wall_minute(if round.is_night { now } else { now + 1 })
   Forecast {
@@ -99,7 +121,7 @@ fn forecast_for(round: Round, now: Int) -> Forecast? {
   }
 }
 
-test "a pond agrees with the model" (installed: Count, early_count: Count, rounds: List<Round>) {
+fn compare(installed: Count, early_count: Count, rounds: [Round]) {
   var motors =
     List.filled_by(installed, i => ModelMotor { name: names[i], run: 3 * i, rest: 8 - 2 * i })
   early = min(early_count, installed)
@@ -118,8 +140,9 @@ test "a pond agrees with the model" (installed: Count, early_count: Count, round
       wall_clock: wall_minute(now),
     }
 
+    earlier_lookups = Lookups.note.calls.size
     plan = pond.plan(status, () => forecast_for(round, now))
-    check_plan(plan, motors, round, now, early)
+    check_plan(plan, motors, round, now, early, Lookups.note.calls.size - earlier_lookups)
     for edit motor in motors {
       if plan.start.has(motor.name) { motor.last_turn = now }
     }
@@ -141,4 +164,31 @@ test "a pond agrees with the model" (installed: Count, early_count: Count, round
       expect pond.motors[motor.name].since == minute(motor.since)
     }
   }
+}
+
+test "a pond agrees with the model" (installed: Count, early_count: Count, rounds: List<Round>) {
+  compare(installed, early_count, rounds)
+}
+
+// Generated lists are short, and it takes many starts and stops for the turns to get mixed up.
+test "a pond agrees with the model over a long run" (
+  installed: Count,
+  early_count: Count,
+  seed: u64,
+) {
+  var rng = random.new(seed)
+  rounds = List.filled_by(200, _ => Round {
+    wait: rng.below(13),
+    oxygen: if rng.below(20) == 0 { none } else { rng.below(901) },
+    weather: Weather.all.get(rng.below(4)),
+    is_night: rng.below(4) > 0,
+    surprise: if rng.below(5) == 0 {
+      (1 + rng.below(5), MotorState.all[rng.below(3)])
+    } else {
+      none
+    },
+    switching: if rng.below(5) == 0 { none } else { rng.below(3) },
+  })
+
+  compare(installed, early_count, rounds)
 }
