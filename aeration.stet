@@ -221,6 +221,11 @@ pub fn Pond.plan(edit self, status: Status, lookup: readonly fn() -> Forecast?) 
     }
   }
 
+  // Any other reason is the reading's own.
+  claim if succeeds and result.reason is not :calm_warm_night {
+    result.reason == @reason_for(status.oxygen)
+  }
+
   // The forecast is asked for just when it could add an aerator and the reading alone adds none.
   claim if succeeds and status.oxygen is some(oxygen) {
     ask.calls.size == Int(
@@ -231,6 +236,8 @@ pub fn Pond.plan(edit self, status: Status, lookup: readonly fn() -> Forecast?) 
     )
   }
 
+  claim if fails or status.oxygen is none { ask never called }
+
   // A plan starts as many as it takes to reach what's called for, and no more. It falls short of
   // that only if it starts every motor that may start.
   claim if succeeds and status.oxygen is some(oxygen) {
@@ -240,6 +247,10 @@ pub fn Pond.plan(edit self, status: Status, lookup: readonly fn() -> Forecast?) 
       result.start.size + result.shortfall
         == max(@thresholds.aerators_for(oxygen, @motors.size) - @running_count(), 0)
     }
+  }
+
+  claim if succeeds and status.oxygen is none {
+    result.start.size + result.shortfall == @motors.size - @running_count()
   }
 
   claim if succeeds and result.shortfall > 0 { @starts_all_it_may(result) }
@@ -367,6 +378,12 @@ pub spec fn Pond.accepts(self, states: Map<Text, MotorState>, at: MonotonicTime)
   not @has_open_plan
     and at >= @reported_at
     and every name: Text { states.has(name) == @motors.has(name) }
+}
+
+pub spec fn Pond.reason_for(self, reading: Oxygen?) -> Reason {
+  oxygen = reading else return :no_reading
+  if oxygen < @thresholds.low { return :low_oxygen }
+  if oxygen <= @thresholds.high { :between_thresholds } else { :high_oxygen }
 }
 
 pub spec fn Pond.starts_all_it_may(self, plan: Plan) -> Bool {

@@ -23,6 +23,14 @@ internal fn Thresholds.aerators_for(self, oxygen: Oxygen, installed: Size) -> Si
   claim result <= installed
   claim if oxygen <= @critical { result == installed }
 
+  // More than k aerators are called for once oxygen has fallen k of the even steps.
+  claim if oxygen < @low {
+    every k in 0..installed {
+      (result > k)
+        == ((@low.units - oxygen.units) * (installed - 1) >= (@low.units - @critical.units) * k)
+    }
+  }
+
   if oxygen >= @low { return 0 }
   if oxygen <= @critical { return installed }
   fall = @low.units - oxygen.units
