@@ -104,7 +104,15 @@ pub fn Pond.new(
   early_start: EarlyStart,
   aerators: [Aerator],
 ) -> Pond fails SetupError {
-  claim if succeeds { not result.has_open_plan }
+  claim succeeds
+    == (thresholds.critical < thresholds.low < early_start.below <= thresholds.high
+      and 1 <= early_start.aerators <= aerators.size
+      and aerators.all_distinct(aerator => aerator.name))
+
+  // A new pond takes a report from any time.
+  claim if succeeds {
+    not result.has_open_plan and result.reported_at == MonotonicTime.distant_past()
+  }
 
   // Each motor is held to its own aerator's times.
   claim if succeeds {
@@ -118,9 +126,10 @@ pub fn Pond.new(
   }
 
   claim if succeeds {
-    result.thresholds == thresholds
+    result.name == name
+      and result.thresholds == thresholds
       and result.early_start == early_start
-      and result.motors.size == aerators.size
+      and result.motors.keys() == aerators.map(aerator => aerator.name)
   }
 
   if not thresholds.are_in_order() { fail :thresholds_out_of_order }
@@ -150,8 +159,14 @@ pub fn Pond.report(edit self, states: Map<Text, MotorState>, at: MonotonicTime) 
   claim succeeds == (old self).accepts(states, at)
   claim if fails { identical(self, old self) }
   claim if succeeds {
-    @reported_at == at and is_recorded(old @motors, @motors, states, at)
+    not @has_open_plan and @reported_at == at and is_recorded(old @motors, @motors, states, at)
   }
+
+  // A refusal names a real fault.
+  claim if fails :plan_open { old @has_open_plan }
+  claim if fails :out_of_order { at < old @reported_at }
+  claim if fails :unknown_aerator(name) { states.has(name) and not @motors.has(name) }
+  claim if fails :missing_aerator(name) { @motors.has(name) and not states.has(name) }
 
   if @has_open_plan { fail :plan_open }
   if at < @reported_at { fail :out_of_order }

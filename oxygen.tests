@@ -18,3 +18,8 @@ test "thresholds that tie or cross are out of order" {
 test "a number that no water could give isn't a reading" {
   expect Oxygen.of(MgPerLiter.units(each(-1, 10_001, 65_535))) is none
 }
+
+test "anything from no oxygen to 100 mg/L is a reading" {
+  reading = MgPerLiter.units(each(0, 1, 2_000, 10_000))
+  expect Oxygen.of(reading) == reading
+}
