@@ -1,6 +1,7 @@
-// A law about any run of calls. This file is only here for its proof, and users can't import it.
+// Laws about the package as a caller sees it. This file is only here for their proofs, and users
+// can't import it.
 
-import ./aeration { Aerator, Forecast, Motor, MotorState, Pond, Status }
+import ./aeration { Aerator, Forecast, Motor, MotorState, Plan, Pond, ReportError, Status }
 
 pub type Step = report(Map<Text, MotorState>, MonotonicTime) | plan(Status, Forecast?, Ending)
 
@@ -62,4 +63,34 @@ pub fn motor_is_protected(edit pond: Pond, watched: Aerator, steps: [Step]) -> B
   }
 
   true
+}
+
+pub port Weather {
+  tonight() readonly -> Forecast?
+}
+
+// The claims on `plan` can only see the calls of its own helper. These see the caller's lookup, so
+// they also catch a call that goes around the helper, and an answer that's changed on the way.
+pub fn plan_by_weather(edit pond: Pond, status: Status) -> Plan fails ReportError {
+  claim Weather.tonight.calls.size <= 1
+  claim if fails or status.oxygen is none { Weather.tonight never called }
+  claim if succeeds and status.oxygen is some(oxygen) {
+    (Weather.tonight called)
+      == (oxygen < pond.early_start.below
+        and pond.thresholds.aerators_for(oxygen, pond.motors.size)
+          <= pond.running_count()
+          < pond.early_start.aerators)
+  }
+
+  claim if succeeds {
+    (result.reason is :calm_warm_night)
+      == any Weather.tonight() returned answer {
+        answer is some(forecast)
+          and forecast.dusk <= status.wall_clock < forecast.dawn
+          and forecast.wind <= pond.early_start.max_wind
+          and forecast.temperature >= pond.early_start.min_temperature
+      }
+  }
+
+  pond.plan(status, () => Weather.tonight())
 }
