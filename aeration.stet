@@ -378,9 +378,31 @@ fn Pond.demand(self, status: Status, forecast: Forecast?) -> (Reason, Size) {
 // Aerators take turns. That shares the wear, and keeps one that won't start from being asked for
 // again and again while a good one stands idle.
 fn Pond.choose_starts(self, needed: Size) -> Set<Text> {
+  claim result.size <= needed
+  claim every name in result {
+    @motors.get(name) is some(motor) and motor.has_rested(@reported_at)
+  }
+
+  claim if result.size < needed or needed >= @motors.size - @running_count() {
+    every name, motor in @motors {
+      if motor.has_rested(@reported_at) { result.has(name) }
+    }
+  }
+
   var ready = @motors.filter((_, motor) => motor.may_start(@reported_at)).keys()
-  ready.sort_by(name => @last_asked.get(name) else MonotonicTime.distant_past())
+  prove ready.size <= @motors.size - @running_count()
+  ready.sort_by(name => @place_in_line(name))
+  prove every name, motor in @motors {
+    if motor.has_rested(@reported_at) { ready.has(name) }
+  }
+
   Set.of(ready.first_items(needed))
+}
+
+// An aerator that has never been asked comes before any that has, however long ago.
+fn Pond.place_in_line(self, name: Str) -> (Bool, MonotonicTime) {
+  asked_at = @last_asked.get(name) else return (false, MonotonicTime.distant_past())
+  (true, asked_at)
 }
 
 fn Pond.choose_stops(self) -> Set<Text> {

@@ -1,4 +1,4 @@
-import ../aeration { Pond }
+import ../aeration { Aerator, Pond }
 import ./helpers {
   aerator, carry_out, early_start, minute, no_forecast, pond_with, states, status, thresholds,
 }
@@ -50,6 +50,17 @@ test "a plan can't be confirmed on another pond" {
 test "after a start is cancelled, the next plan tries another aerator" {
   var pond = pond_with(:stopped, :stopped, :stopped)
   plan = pond.plan(status(pond, 3.5, minute(10)), no_forecast)
+  expect plan.start.keys() == ["a"]
+  pond.cancel(take plan)
+  expect carry_out(edit pond, 3.5, minute(10)).start == ["b"]
+}
+
+test "a start at the clock's earliest time counts as a turn" {
+  earliest = MonotonicTime.distant_past()
+  aerators = ["a", "b", "c"].map(name => Aerator { name, min_run: 0s, min_rest: 0s })
+  var pond = Pond("north", thresholds, early_start, aerators)
+  pond.report(states(:stopped, :stopped, :stopped), earliest)
+  plan = pond.plan(status(pond, 3.5, earliest), no_forecast)
   expect plan.start.keys() == ["a"]
   pond.cancel(take plan)
   expect carry_out(edit pond, 3.5, minute(10)).start == ["b"]
