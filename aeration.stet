@@ -41,6 +41,10 @@ pub unique type Pond {
     @name == old @name and @thresholds == old @thresholds and @early_start == old @early_start
   }
 
+  // The motors stay in the order of setup, and only a plan uses up a turn.
+  claim every pub method { @motors.keys() == old @motors.keys() }
+  claim every pub method except [plan] { identical(@last_asked, old @last_asked) }
+
 // What the control program has just read from a pond.
 pub data Status {
   oxygen: Oxygen?,  // This is none if the probe gave no reading that can be trusted.
@@ -112,6 +116,10 @@ pub fn Pond.new(
   // A new pond takes a report from any time.
   claim if succeeds {
     not result.has_open_plan and result.reported_at == MonotonicTime.distant_past()
+  }
+
+  claim if succeeds {
+    every aerator in aerators { result.last_turn(aerator.name) is none }
   }
 
   // Each motor is held to its own aerator's times.
@@ -282,6 +290,24 @@ pub fn Pond.plan(edit self, status: Status, lookup: readonly fn() -> Forecast?) 
     @starts_all_it_may(result)
   }
 
+  // No rested aerator is passed over for one whose turn comes later.
+  claim if succeeds {
+    every chosen in result.start {
+      every name, motor in @motors {
+        if motor.has_rested(status.at) and not result.start.has(name) {
+          (old self).goes_before(chosen, name)
+        }
+      }
+    }
+  }
+
+  claim if succeeds {
+    every name: Text {
+      @last_turn(name)
+        == if result.start.has(name) { status.at } else { (old self).last_turn(name) }
+    }
+  }
+
   @report(status.motors, status.at)
   forecast = if @needs_forecast(status) { ask(lookup) } else { none }
   @open_plan(status, forecast)
@@ -389,6 +415,12 @@ fn Pond.choose_starts(self, needed: Size) -> Set<Text> {
     }
   }
 
+  claim every chosen in result {
+    every name, motor in @motors {
+      if motor.has_rested(@reported_at) and not result.has(name) { @goes_before(chosen, name) }
+    }
+  }
+
   var ready = @motors.filter((_, motor) => motor.may_start(@reported_at)).keys()
   prove ready.size <= @motors.size - @running_count()
   ready.sort_by(name => @place_in_line(name))
@@ -421,6 +453,19 @@ pub spec fn Pond.reason_for(self, reading: Oxygen?) -> Reason {
   oxygen = reading else return :no_reading
   if oxygen < @thresholds.low { return :low_oxygen }
   if oxygen <= @thresholds.high { :between_thresholds } else { :high_oxygen }
+}
+
+// When a plan last asked for this aerator to start, or none if no plan has.
+pub spec fn Pond.last_turn(self, name: Text) -> MonotonicTime? { @last_asked.get(name) }
+
+// The aerator that has waited longer goes first, and ties go in the order of setup.
+pub spec fn Pond.goes_before(self, first: Text, second: Text) -> Bool {
+  if @last_turn(first) == @last_turn(second) {
+    return appears_before(@motors.keys(), first, second)
+  }
+
+  first_turn = @last_turn(first) else return true
+  @last_turn(second) is some(second_turn) and first_turn < second_turn
 }
 
 pub spec fn Pond.starts_all_it_may(self, plan: Plan) -> Bool {
