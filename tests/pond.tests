@@ -1,5 +1,7 @@
-import ../aeration { EarlyStart, Pond, Thresholds }
-import ./helpers { aerator, early_start, minute, pond_with, states, thresholds }
+import ../aeration { EarlyStart, MotorState, Pond, Status, Thresholds }
+import ./helpers {
+  aerator, early_start, minute, no_forecast, pond_with, states, status, thresholds,
+}
 
 test "a pond that couldn't be controlled is refused" {
   crossed = Thresholds { ..thresholds, high: 3 }
@@ -37,4 +39,21 @@ test "a report that's refused changes nothing" {
   report.retain((name, _) => name < "c")
   expect pond.report(report, minute(1)) fails :missing_aerator("c")
   expect pond.motors == before and pond.reported_at == minute(0)
+}
+
+fn refusal_of_plan(edit pond: Pond, motors: Map<Text, MotorState>, at: MonotonicTime) -> Text? {
+  plan = pond.plan(Status { ..status(pond, 3, at), motors }, no_forecast) catch e { return "{e}" }
+  pond.cancel(take plan)
+  none
+}
+
+test "a request for a plan is refused as a report is, and says why" {
+  var pond = pond_with(:stopped, :stopped, :stopped)
+  var motors = states(:running, :running, :running)
+  expect refusal_of_plan(edit pond, motors, minute(-1))
+    == "the report is older than the pond's last one"
+  motors["d"] = :running
+  expect refusal_of_plan(edit pond, motors, minute(1)) == "the pond has no aerator named d"
+  motors.retain((name, _) => name < "c")
+  expect refusal_of_plan(edit pond, motors, minute(1)) == "the report doesn't give the state of c"
 }
