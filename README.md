@@ -61,17 +61,24 @@ In every case, a motor waits out its minimum rest or run.
 ## What's proved
 - No motor is started before its minimum rest is over, or stopped before its minimum run is, by the times that you report. That holds over any run of reports, plans, confirmations and cancellations, and so does this: the record of each motor is what you last reported or confirmed.
 - Only a reading above `high` stops a motor. It stops all that have had their run, and starts none.
-- Between the thresholds, a motor starts only if the lookup returned a calm, warm night that's now under way.
+- Between the thresholds, a motor starts only if your lookup returned a calm, warm night that's now under way.
 - Below `low`, a pond that has a rested motor is never left with nothing running or starting. At `critical`, or with no reading, every rested motor is started.
-- A plan for a reading starts just enough motors to reach the number that's called for, or else every rested one, with the rest as its shortfall. A lower reading never calls for fewer.
-- The lookup is asked at most once for each plan, and just when the forecast rule above says.
-- A report or a request for a plan is refused exactly when a plan is still open, its time is earlier than the last one, or it doesn't name just the pond's motors. It then changes nothing.
+- A plan starts just enough motors to reach the number that's called for, or else every rested one, with the rest as its shortfall. That number rises at even steps from `low` to `critical`, and a lower reading never calls for fewer.
+- A plan's `reason` is `:calm_warm_night` just when the forecast rule applied. Otherwise it says where the reading lies, or that there was none.
+- Aerators take turns. No rested one is passed over for one that was asked to start more recently, and ties go in the order of setup.
+- Your lookup is asked at most once for each plan, and just when the forecast rule above says. It isn't asked with no reading, or for a request that's refused.
+- `Pond` accepts your settings exactly when `critical < low < below <= high`, the aerators' names are distinct, and an early start is of between one and all of them. It keeps those settings as you gave them.
+- A report or a request for a plan is refused exactly when a plan is still open, its time is earlier than the last one, or it doesn't name just the pond's motors. It then changes nothing. The error from `report` names a fault that's really there.
 - The package's own code doesn't panic, apart from the checks at run time below.
 
-The claims about plans are proved for a lookup that simply returns an answer, whatever that answer is.
+**Where the proofs stop.** The claims about plans are proved for a lookup that returns an answer or reads one from a port, whatever that answer is. They don't cover one that panics or never returns. Nor can they tell whether your reports and times are true, or whether you switched what you confirmed.
 
-**The compiler refuses** a program that drops a plan, ends one twice, edits one, copies a pond, or passes a lookup that switches or saves something.
+**The compiler refuses** a program that drops, copies, forges or edits a plan, ends one twice, copies a pond or edits its fields, or passes a lookup that switches or saves something. [test/misuse.sh](test/misuse.sh) tries each of those. A lookup can still print and log, so don't switch motors by printing from one.
 
-**Checked at run time,** with a panic: a plan goes back to a pond with the same name that's waiting for it, it isn't confirmed at a time before it was made, and no minimum time is negative.
+**Checked at run time,** with a panic: a plan goes back to a pond that's waiting for one with its name and time, it isn't confirmed at a time before it was made, and no minimum time is negative. Tests set off each of those checks.
 
-**Only tested:** the even spacing of the steps, which of the rested motors is chosen, a plan's `reason` apart from `:calm_warm_night`, which settings `Pond` refuses, and lookups that call a port. The tests also compare a pond with a plain model, over generated runs.
+**Not checked:** that each real pond has just one `Pond`, with a name of its own. Two that share a name would take each other's plans, if those were made at the same time.
+
+**Only tested:** which error `Pond` or `plan` gives when it refuses, and which numbers `Oxygen.of` accepts. The tests also compare a pond with a plain model, over generated runs.
+
+To check all of this, run `stet prove --thorough` and then `stet test --thorough --scripts`.
