@@ -1,5 +1,7 @@
-import ../aeration { Forecast, Oxygen, Pond }
-import ./helpers { Outcome, carry_out, minute, pond_with, status, wall_minute }
+import ../aeration { EarlyStart, Forecast, MotorState, Oxygen, Pond }
+import ./helpers {
+  Outcome, aerator, carry_out, early_start, minute, pond_with, status, thresholds, wall_minute,
+}
 
 // This night is only just calm and warm enough.
 const tonight = Forecast { dusk: wall_minute(60), dawn: wall_minute(600), wind: 2, temperature: 24 }
@@ -53,6 +55,20 @@ test "a pond that's already low at dusk gets its early aerators too, one plan la
     == Outcome { reason: :low_oxygen, start: ["a"] }
   expect carry_out(edit pond, 3.9, minute(61), tonight)
     == Outcome { reason: :calm_warm_night, start: ["b"] }
+}
+
+test "oxygen that keeps falling doesn't hold back the night's aerators" {
+  aerators = List.filled_by(6, i => aerator("paddle {i}"))
+  var pond = Pond("north", thresholds, EarlyStart { ..early_start, aerators: 5 }, aerators)
+  pond.report(Map.of(aerators, paddle => (paddle.name, MotorState.stopped)), minute(0))
+
+  // Each of these readings calls for one more aerator than the last.
+  readings: List<Oxygen> = [3.9, 3.5, 3.1]
+  for round, oxygen in readings {
+    _ = carry_out(edit pond, oxygen, minute(60 + 5 * round), tonight)
+  }
+
+  expect pond.running_count() == 5
 }
 
 port Weather {
