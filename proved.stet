@@ -1,7 +1,7 @@
 // Laws about the package as a caller sees it. This file is only here for their proofs, and users
 // can't import it.
 
-import ./aeration { Aerator, Forecast, Motor, MotorState, Plan, Pond, ReportError, Status }
+import ./aeration { Aerator, Forecast, Motor, MotorState, Oxygen, Plan, Pond, ReportError, Status }
 
 pub type Step = report(Map<Text, MotorState>, MonotonicTime) | plan(Status, Forecast?, Ending)
 
@@ -93,4 +93,41 @@ pub fn plan_by_weather(edit pond: Pond, status: Status) -> Plan fails ReportErro
   }
 
   pond.plan(status, () => Weather.tonight())
+}
+
+// How many aerators a pond has running or asks for, given this status and forecast.
+inline fn air_called_for(edit pond: Pond, status: Status, forecast: Forecast?) -> Int
+    fails ReportError {
+  plan = pond.plan(status, () => forecast)
+  total = pond.running_count() + plan.start.size + plan.shortfall
+  pond.cancel(take plan)
+  total
+}
+
+// A calm, warm night gets its aerators at any reading under the early level, whatever came before.
+pub fn calm_night_gets_its_air(edit pond: Pond, status: Status, tonight: Forecast) -> Bool
+    fails ReportError {
+  require (status.oxygen else 0) < pond.early_start.below
+  require tonight.dusk <= status.wall_clock < tonight.dawn
+  require tonight.wind <= pond.early_start.max_wind
+  require tonight.temperature >= pond.early_start.min_temperature
+
+  claim if succeeds { result }
+
+  air_called_for(edit pond, status, tonight) >= pond.early_start.aerators
+}
+
+// Whatever the forecast, a pond never calls for less air than it would at a higher reading.
+pub fn lower_reading_gets_no_less_air(
+  edit pond: Pond,
+  status: Status,
+  lower: Oxygen,
+  forecast: Forecast?,
+) -> Bool fails ReportError {
+  require status.oxygen is some(higher) and lower <= higher
+
+  claim if succeeds { result }
+
+  at_higher = air_called_for(edit pond, status, forecast)
+  air_called_for(edit pond, Status { ..status, oxygen: lower }, forecast) >= at_higher
 }
