@@ -54,7 +54,7 @@ Report every motor as `:running`, `:stopped` or `:unavailable`. The last is for 
 | Below `low` | Calls for one aerator, and for more at even steps down to `critical`. |
 | At or below `critical`, or no reading | Calls for every aerator. |
 
-**The forecast rule.** From the forecast's dusk until its dawn, if the wind is at most `max_wind` and the temperature is at least `min_temperature`, a reading under `below` calls for `aerators` motors. Your lookup is asked only if that would add one. It's never asked while the reading itself calls for another, so a slow weather service can't delay that start.
+**The forecast rule.** From the forecast's dusk until its dawn, if the wind is at most `max_wind` and the temperature is at least `min_temperature`, a reading under `below` calls for `aerators` motors. Your lookup is asked only if that's more than are running, and more than the reading calls for. So it's never asked at or below `critical`.
 
 In every case, a motor waits out its minimum rest or run.
 
@@ -63,7 +63,8 @@ In every case, a motor waits out its minimum rest or run.
 - Only a reading above `high` stops a motor. It stops all that have had their run, and starts none.
 - Between the thresholds, a motor starts only if your lookup returned a calm, warm night that's now under way.
 - Below `low`, a pond that has a rested motor is never left with nothing running or starting. At `critical`, or with no reading, every rested motor is started.
-- A plan starts just enough motors to reach the number that's called for, or else every rested one, with the rest as its shortfall. That number rises at even steps from `low` to `critical`, and a lower reading never calls for fewer.
+- A plan starts just enough motors to reach the number that's called for, or else every rested one, with the rest as its shortfall. That number rises at even steps from `low` to `critical`.
+- Whatever the forecast, a lower reading never calls for fewer aerators. On a calm, warm night, any reading under `below` calls for at least the early start's number.
 - A plan's `reason` is `:calm_warm_night` just when the forecast rule applied. Otherwise it says where the reading lies, or that there was none.
 - Aerators take turns. No rested one is passed over for one that was asked to start more recently, and ties go in the order of setup.
 - Your lookup is asked at most once for each plan, and just when the forecast rule above says. It isn't asked with no reading, or for a request that's refused.

@@ -192,8 +192,8 @@ pub fn Pond.report(edit self, states: Map<Text, MotorState>, at: MonotonicTime) 
 
 // Records the motors' states as `report` does, and then decides which of them to switch.
 //
-// `lookup` returns tonight's forecast, or none if it has none. It's called at most once, and never
-// while the reading itself calls for another aerator, so a slow weather service can't delay that.
+// `lookup` returns tonight's forecast, or none if it has none. It's called at most once, and only
+// if a calm, warm night would call for more aerators than are running or the reading calls for.
 pub fn Pond.plan(edit self, status: Status, lookup: readonly fn() -> Forecast?) -> Plan
     fails ReportError {
   claim succeeds == (old self).accepts(status.motors, status.at)
@@ -249,13 +249,12 @@ pub fn Pond.plan(edit self, status: Status, lookup: readonly fn() -> Forecast?) 
     result.reason == @reason_for(status.oxygen)
   }
 
-  // The forecast is asked for just when it could add an aerator and the reading alone adds none.
+  // The forecast is asked for just when it could add to what's running and what the reading needs.
   claim if succeeds and status.oxygen is some(oxygen) {
     ask.calls.size == Int(
       oxygen < @early_start.below
-        and @thresholds.aerators_for(oxygen, @motors.size)
-          <= @running_count()
-          < @early_start.aerators
+        and @thresholds.aerators_for(oxygen, @motors.size) < @early_start.aerators
+        and @running_count() < @early_start.aerators
     )
   }
 
@@ -367,11 +366,11 @@ pub fn Pond.running_count(self) -> Size {
   @motors.count((_, motor) => motor.state is :running)
 }
 
-// Whether a calm, warm night would call for another aerator, where the reading alone doesn't.
+// Whether a calm, warm night would call for more aerators than the pond gets without one.
 fn Pond.needs_forecast(self, status: Status) -> Bool {
   oxygen = status.oxygen else return false
   by_reading = @thresholds.aerators_for(oxygen, @motors.size)
-  oxygen < @early_start.below and by_reading <= @running_count() < @early_start.aerators
+  oxygen < @early_start.below and max(by_reading, @running_count()) < @early_start.aerators
 }
 
 // The lookup is only called through this, since a claim can't name the calls of a parameter.

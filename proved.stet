@@ -2,6 +2,7 @@
 // can't import it.
 
 import ./aeration { Aerator, Forecast, Motor, MotorState, Oxygen, Plan, Pond, ReportError, Status }
+import ./oxygen { less_oxygen_never_gets_less_air }
 
 pub type Step = report(Map<Text, MotorState>, MonotonicTime) | plan(Status, Forecast?, Ending)
 
@@ -77,9 +78,8 @@ pub fn plan_by_weather(edit pond: Pond, status: Status) -> Plan fails ReportErro
   claim if succeeds and status.oxygen is some(oxygen) {
     (Weather.tonight called)
       == (oxygen < pond.early_start.below
-        and pond.thresholds.aerators_for(oxygen, pond.motors.size)
-          <= pond.running_count()
-          < pond.early_start.aerators)
+        and pond.thresholds.aerators_for(oxygen, pond.motors.size) < pond.early_start.aerators
+        and pond.running_count() < pond.early_start.aerators)
   }
 
   claim if succeeds {
@@ -129,5 +129,15 @@ pub fn lower_reading_gets_no_less_air(
   claim if succeeds { result }
 
   at_higher = air_called_for(edit pond, status, forecast)
-  air_called_for(edit pond, Status { ..status, oxygen: lower }, forecast) >= at_higher
+  spec motors = pond.motors
+  spec running = pond.running_count()
+  at_lower = air_called_for(edit pond, Status { ..status, oxygen: lower }, forecast)
+
+  // Both plans were made from the same report, so they began with the same motors running.
+  prove pond.motors.keys() == motors.keys()
+  prove every name, motor in motors { pond.motors.get(name) == motor }
+  prove pond.motors.values() == motors.values()
+  prove pond.running_count() == running
+  proof less_oxygen_never_gets_less_air(pond.thresholds, lower, status.oxygen else 0, motors.size)
+  at_lower >= at_higher
 }

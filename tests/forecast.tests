@@ -49,12 +49,16 @@ test "aerators that started early run on past dawn, until oxygen is high" {
   expect carry_out(edit pond, 7.5, minute(800), tonight).stop == ["a", "b"]
 }
 
-test "a pond that's already low at dusk gets its early aerators too, one plan later" {
+test "a pond that's already low at dusk gets its early aerators at once" {
   var pond = pond_with(:stopped, :stopped, :stopped)
   expect carry_out(edit pond, 3.9, minute(60), tonight)
-    == Outcome { reason: :low_oxygen, start: ["a"] }
-  expect carry_out(edit pond, 3.9, minute(61), tonight)
-    == Outcome { reason: :calm_warm_night, start: ["b"] }
+    == Outcome { reason: :calm_warm_night, start: ["a", "b"] }
+  expect carry_out(edit pond, 3.9, minute(61), tonight) == Outcome { reason: :low_oxygen }
+}
+
+test "a low pond gets what its reading calls for when there's no forecast" {
+  var pond = pond_with(:stopped, :stopped, :stopped)
+  expect carry_out(edit pond, 3.9, minute(60)) == Outcome { reason: :low_oxygen, start: ["a"] }
 }
 
 test "oxygen that keeps falling doesn't hold back the night's aerators" {
@@ -84,11 +88,11 @@ fn lookups_for(edit pond: Pond, oxygen: Oxygen?) -> Int {
 test "the forecast is looked up once if it could start an aerator" {
   var pond = pond_with(:stopped, :stopped, :stopped)
   Weather.tonight.answer_next(tonight)
-  expect lookups_for(edit pond, 5) == 1
+  expect lookups_for(edit pond, each(5, 3.99, 3.01)) == 1
 }
 
-test "an urgent start doesn't wait for the weather service, and nor does a stop" {
+test "a start that the forecast couldn't add to doesn't wait for it, and nor does a stop" {
   var pond = pond_with(:stopped, :stopped, :stopped)
-  expect lookups_for(edit pond, each(3.99, 0, 9)) == 0
+  expect lookups_for(edit pond, each(3, 2, 0, 9)) == 0
   expect lookups_for(edit pond, none) == 0
 }

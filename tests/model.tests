@@ -57,7 +57,7 @@ fn called_for(round: Round, installed: Int, running: Int, early: Int) -> Demand 
     if oxygen < 400 and (400 - oxygen) * (installed - 1) >= 200 * k { count += 1 }
   }
 
-  asks = oxygen < 600 and count <= running and running < early
+  asks = oxygen < 600 and count < early and running < early
   if asks and round.is_night and round.weather == :still_and_warm {
     return Demand { reason: :calm_warm_night, count: early, lookups: 1 }
   }
