@@ -2,8 +2,8 @@
 
 import sim
 import tasks
-import ../aeration { Aerator, Plan, Pond }
-import ./helpers { minute, named_pond, no_forecast, status }
+import ../aeration { Aerator, MotorState, Oxygen, Plan, Pond }
+import ./helpers { minute, named_pond, no_forecast, pond_with, status }
 
 type Ending = confirm | cancel
 
@@ -42,6 +42,25 @@ test "one pond's plan doesn't close another pond's" {
 test "a pond refuses a plan that its namesake made at another time" {
   ending = each(Ending.all)
   expect panics(() => swap_plans("north", minute(11), ending))
+}
+
+test "a pond refuses a plan that its namesake made at the same time, for other switches" {
+  ending = each(Ending.all)
+
+  // The pond's own plan starts two aerators. Its namesake's starts one, or none, or stops them all.
+  (state, oxygen) = each(
+    (MotorState.stopped, Oxygen.units(350)),
+    (MotorState.stopped, Oxygen.units(500)),
+    (MotorState.running, Oxygen.units(900)),
+  )
+
+  expect panics(() => {
+    var pond = named_pond("north"), namesake = pond_with(state, state, state)
+    other_plan = namesake.plan(status(namesake, oxygen, minute(10)), no_forecast)
+    plan = plan_at(edit pond, minute(10))
+    end(edit pond, take other_plan, ending)
+    end(edit namesake, take plan, ending)
+  })
 }
 
 test "a pond that has no open plan refuses one" {
