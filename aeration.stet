@@ -206,6 +206,13 @@ pub fn Pond.plan(edit self, status: Status, lookup: readonly fn() -> Forecast?) 
       and is_recorded(old @motors, @motors, status.motors, status.at)
   }
 
+  // No plan for other switches can be confirmed or cancelled in this one's place, whoever made it.
+  claim if succeeds {
+    every other: Plan {
+      if @is_waiting_for(other) { other.start == result.start and other.stop == result.stop }
+    }
+  }
+
   // No motor is started before its minimum rest is over, or stopped before its minimum run is.
   claim if succeeds {
     every name in result.start {
