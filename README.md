@@ -60,6 +60,7 @@ In every case, a motor waits out its minimum rest or run.
 
 ## What's proved
 - No motor is started before its minimum rest is over, or stopped before its minimum run is, by the times that you report. That holds over any run of reports, plans, confirmations and cancellations, and so does this: the record of each motor is what you last reported or confirmed.
+- A pond never takes a plan for other switches in place of its own, even from a pond with the same name.
 - Only a reading above `high` stops a motor. It stops all that have had their run, and starts none.
 - Between the thresholds, a motor starts only if your lookup returned a calm, warm night that's now under way.
 - Below `low`, a pond that has a rested motor is never left with nothing running or starting. At `critical`, or with no reading, every rested motor is started.
@@ -76,9 +77,9 @@ In every case, a motor waits out its minimum rest or run.
 
 **The compiler refuses** a program that drops, copies, forges or edits a plan, ends one twice, copies a pond or edits its fields, or passes a lookup that switches or saves something. [test/misuse.sh](test/misuse.sh) tries each of those. A lookup can still print and log, so don't switch motors by printing from one.
 
-**Checked at run time,** with a panic: a plan goes back to a pond that's waiting for one with its name and time, it isn't confirmed at a time before it was made, and no minimum time is negative. Tests set off each of those checks.
+**Checked at run time,** with a panic: a plan goes back to a pond that's waiting for one with its name, time and switches, it isn't confirmed at a time before it was made, and no minimum time is negative. Tests set off each of those checks.
 
-**Not checked:** that each real pond has just one `Pond`, with a name of its own. Two that share a name would take each other's plans, if those were made at the same time.
+**Not checked:** that each real pond has just one `Pond`, with a name of its own. Two `Pond`s for one real pond would each allow switches that the other didn't know of. Two that share a name can't tell their plans apart if those have the same time and switches.
 
 **Only tested:** which error `Pond` or `plan` gives when it refuses, and which numbers `Oxygen.of` accepts. The tests also compare a pond with a plain model, over generated runs.
 

@@ -33,6 +33,10 @@ pub unique type Pond {
 
   // When a plan last asked for each aerator to start, whether or not that plan was carried out.
   last_asked: Map<Text, MonotonicTime> = Map(),
+
+  // What the latest plan switches.
+  planned_start: Set<Text> = Set(),
+  planned_stop: Set<Text> = Set(),
 }
   claim @thresholds.are_in_order() and @thresholds.low < @early_start.below <= @thresholds.high
   claim 1 <= @early_start.aerators <= @motors.size
@@ -321,6 +325,7 @@ pub fn Pond.plan(edit self, status: Status, lookup: readonly fn() -> Forecast?) 
 
 // Records that the whole plan was carried out. Read the clock for `at` after the last switch, since
 // the motors' minimum times are counted from it.
+// allow(slow-guard): checking a plan only goes through the names of its own motors.
 pub fn Pond.confirm(edit self, take plan: Plan, at: MonotonicTime) {
   require @is_waiting_for(plan), at >= plan.made_at
 
@@ -353,6 +358,7 @@ pub fn Pond.confirm(edit self, take plan: Plan, at: MonotonicTime) {
 
 // Drops the plan, and leaves the record as it was. If some of the plan was carried out, follow this
 // with a `report` of the motors as they now are.
+// allow(slow-guard): checking a plan only goes through the names of its own motors.
 pub fn Pond.cancel(edit self, take plan: Plan) {
   require @is_waiting_for(plan)
 
@@ -362,9 +368,14 @@ pub fn Pond.cancel(edit self, take plan: Plan) {
   @has_open_plan = false
 }
 
-// Whether this is the pond that made the plan. Ponds are told apart by their names.
+// Whether this is the pond's open plan. Two ponds may have one name and plan at one time, so the
+// switches have to match too.
 pub fn Pond.is_waiting_for(self, plan: Plan) -> Bool {
-  @has_open_plan and plan.pond == @name and plan.made_at == @reported_at
+  @has_open_plan
+    and plan.pond == @name
+    and plan.made_at == @reported_at
+    and plan.start == @planned_start
+    and plan.stop == @planned_stop
 }
 
 pub fn Pond.running_count(self) -> Size {
@@ -390,6 +401,8 @@ fn Pond.open_plan(edit self, status: Status, forecast: Forecast?) -> Plan {
   stop = if reason is :high_oxygen { @choose_stops() } else { Set<Text>() }
   for name in start { @last_asked[name] = status.at }
   @has_open_plan = true
+  @planned_start = start
+  @planned_stop = stop
   Plan { pond: @name, made_at: status.at, reason, start, stop, shortfall: needed - start.size }
 }
 

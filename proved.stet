@@ -1,7 +1,9 @@
 // Laws about the package as a caller sees it. This file is only here for their proofs, and users
 // can't import it.
 
-import ./aeration { Aerator, Forecast, Motor, MotorState, Oxygen, Plan, Pond, ReportError, Status }
+import ./aeration {
+  Aerator, Forecast, Motor, MotorState, Oxygen, Plan, Pond, ReportError, Status, is_recorded,
+}
 import ./oxygen { less_oxygen_never_gets_less_air }
 
 pub type Step = report(Map<Text, MotorState>, MonotonicTime) | plan(Status, Forecast?, Ending)
@@ -96,8 +98,28 @@ pub fn plan_by_weather(edit pond: Pond, status: Status) -> Plan fails ReportErro
 }
 
 // How many aerators a pond has running or asks for, given this status and forecast.
-inline fn air_called_for(edit pond: Pond, status: Status, forecast: Forecast?) -> Int
-    fails ReportError {
+fn air_called_for(edit pond: Pond, status: Status, forecast: Forecast?) -> Int fails ReportError {
+  claim if succeeds and status.oxygen is some(oxygen) {
+    result == max(
+      max(pond.running_count(), pond.thresholds.aerators_for(oxygen, pond.motors.size)),
+      if oxygen < pond.early_start.below
+          and forecast is some(tonight)
+          and pond.early_start.applies(tonight, status.wall_clock) {
+        pond.early_start.aerators
+      } else {
+        0
+      },
+    )
+  }
+
+  claim if succeeds and status.oxygen is none { result == pond.motors.size }
+  claim if succeeds {
+    is_recorded(old pond.motors, pond.motors, status.motors, status.at)
+  }
+
+  claim pond.motors.keys() == old pond.motors.keys()
+  claim pond.thresholds == old pond.thresholds and pond.early_start == old pond.early_start
+
   plan = pond.plan(status, () => forecast)
   total = pond.running_count() + plan.start.size + plan.shortfall
   pond.cancel(take plan)

@@ -97,7 +97,8 @@ done
 
 refused 'copying a pond' unmet-trait '' "$cancel; _ = copy pond"
 for edit in 'name = "south"' 'thresholds.low = 3' 'early_start.aerators = 1' 'motors.clear()' \
-  'reported_at = status.at' 'has_open_plan = false' 'last_asked.clear()'; do
+  'reported_at = status.at' 'has_open_plan = false' 'last_asked.clear()' \
+  'planned_start.clear()' 'planned_stop.clear()'; do
   refused "pond.$edit" private-field '' "$cancel; pond.$edit"
 done
 
