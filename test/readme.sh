@@ -1,0 +1,33 @@
+#!/bin/sh
+# Users copy README.md's example, so this tries it as they would.
+
+mkdir -p tmp
+folder=$(mktemp -d tmp/readme.XXXXXX) || exit 1
+trap 'rm -rf "$folder"' EXIT
+
+sed -n '/^```stet$/,/^```$/p' README.md | sed '/^```/d; s|farm/aeration|aeration|' \
+  > "$folder/main.stet"
+
+cat > "$folder/main.tests" <<'END'
+import system { FakeLog, FakeStdout }
+import tasks
+
+// Time is simulated here.
+fn starts_within(time: Duration) -> List<Text> {
+  var stdout = FakeStdout.new()
+  _ = tasks.within(time, () => with Console = edit stdout, Log = FakeLog.new() { main() })
+  output = stdout.out.utf8_lossy()
+  output.lines().filter_map(line => line.strip_prefix("start ").map(name => copy name))
+}
+
+// The program may have been restarted just after it stopped a motor. The shortest rest is 5m.
+test "the example starts no motor until it has seen it rest" {
+  expect starts_within(5m - 1s) == []
+}
+
+test "the example starts a motor once it has rested" {
+  expect starts_within(6m).size == 1
+}
+END
+
+stet test "$folder/main.stet" || exit 1
