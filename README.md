@@ -6,7 +6,10 @@ A Stet package that decides when to start and stop a fish pond's aerators. Every
 Add it to your program with `stet add PATH/TO/THIS/FOLDER farm/aeration`. Keep one `Pond` for each pond, each with a name of its own.
 
 ```stet
-import farm/aeration { Aerator, EarlyStart, Forecast, MotorState, Pond, Status, Thresholds }
+import farm/aeration {
+  Aerator, EarlyStart, Forecast, MgPerLiter, MotorState, Oxygen, Pond, Status, Thresholds,
+}
+import tasks
 
 fn main() {
   var pond = Pond(
@@ -19,17 +22,25 @@ fn main() {
     ],
   )
 
-  // A motor's rest counts from its first report, so this example pretends that was an hour ago.
-  motors: Map<Text, MotorState> = Map.of_pairs([("paddle", :stopped), ("jet", :stopped)])
-  pond.report(motors, Clock.monotonic() - 1h)
+  loop {
+    // Read the clock after the motors, so that no rest or run is counted from before it began.
+    motors = read_motors()
+    status = Status { oxygen: read_probe(), motors, at: Clock.monotonic(), wall_clock: Clock.now() }
 
-  // Do this every few minutes.
-  status = Status { oxygen: 3.5, motors, at: Clock.monotonic(), wall_clock: Clock.now() }
-  plan = pond.plan(status, tonights_forecast)
-  for name in plan.start { Console.print("start {name}") }  // This prints "start paddle".
-  for name in plan.stop { Console.print("stop {name}") }
-  pond.confirm(take plan, Clock.monotonic())
+    // A motor's rest counts from its first report, so the first round starts nothing.
+    plan = pond.plan(status, tonights_forecast)
+    for name in plan.start { Console.print("start {name}") }
+    for name in plan.stop { Console.print("stop {name}") }
+    if plan.shortfall > 0 { Console.print("alarm: short of {plan.shortfall}") }
+    pond.confirm(take plan, Clock.monotonic())
+
+    if tasks.sleep(5m) is not :woke { return }
+  }
 }
+
+// Read your own relays and probe in these two.
+fn read_motors() -> Map<Text, MotorState> { Map.of_pairs([("paddle", :stopped), ("jet", :stopped)]) }
+fn read_probe() -> Oxygen? { Oxygen.of(try MgPerLiter.from_float(3.5, :half_even)) }
 
 // Ask your weather service here, and return none if it doesn't answer.
 fn tonights_forecast() -> Forecast? { none }
@@ -44,7 +55,7 @@ fn tonights_forecast() -> Forecast? { none }
 | `pond.cancel(take plan)` | Drops the plan. If you carried out part of it, call `report` next. |
 | `pond.report(motors, at)` | Records the motors' states without making a plan. |
 
-Report every motor as `:running`, `:stopped` or `:unavailable`. The last is for one that has tripped, is locked out or can't be reached, and another aerator then stands in for it. `Oxygen.of(x)` turns a probe's number into a reading, or into none if it's outside 0 to 100 mg/L.
+Report every motor as `:running`, `:stopped` or `:unavailable`. The last is for one that has tripped, is locked out or can't be reached, and another aerator then stands in for it. `Oxygen.of(x)` turns an `MgPerLiter` into a reading, or into none if it's outside 0 to 100 mg/L.
 
 ## What it decides
 | Oxygen | The plan |

@@ -54,8 +54,8 @@ pub data Status {
   oxygen: Oxygen?,  // This is none if the probe gave no reading that can be trusted.
   motors: Map<Text, MotorState>,
 
-  // Motors are timed by the monotonic clock, so that setting the date can't cut a rest short. The
-  // wall clock only says whether it's night.
+  // Motors are timed by the monotonic clock, so that setting the date can't cut a rest short. Read
+  // it after the motors. The wall clock only says whether it's night.
   at: MonotonicTime,
   wall_clock: Moment,
 }
