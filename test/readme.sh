@@ -31,3 +31,18 @@ test "the example starts a motor once it has rested" {
 END
 
 stet test "$folder/main.stet" || exit 1
+
+# A real forecast comes over the network, so that has to compile where the example says to ask.
+mkdir "$folder/online"
+{
+  echo 'import web'
+  sed 's|-> Forecast? { none }|-> Forecast? { _ = web.send("https://weather.example"); none }|' \
+    "$folder/main.stet"
+} > "$folder/online/main.stet"
+
+if ! grep -q web.send "$folder/online/main.stet"; then
+  echo "FAILED: the example has no place to ask a weather service"
+  exit 1
+fi
+
+stet check "$folder/online/main.stet"
