@@ -22,18 +22,21 @@ fn main() {
     ],
   )
 
+  var forecast: Forecast? = none
   loop {
     // Read the clock after the motors, so that no rest or run is counted from before it began.
     motors = read_motors()
     status = Status { oxygen: read_probe(), motors, at: Clock.monotonic(), wall_clock: Clock.now() }
 
     // A motor's rest counts from its first report, so the first round starts nothing.
-    plan = pond.plan(status, tonights_forecast)
+    plan = pond.plan(status, () => forecast)
     for name in plan.start { Console.print("start {name}") }
     for name in plan.stop { Console.print("stop {name}") }
     if plan.shortfall > 0 { Console.print("alarm: short of {plan.shortfall}") }
     pond.confirm(take plan, Clock.monotonic())
 
+    // A lookup can't use the network, so fetch between rounds, where no start has to wait for it.
+    forecast = fetch_forecast() else forecast
     if tasks.sleep(5m) is not :woke { return }
   }
 }
@@ -42,8 +45,8 @@ fn main() {
 fn read_motors() -> Map<Text, MotorState> { Map.of_pairs([("paddle", :stopped), ("jet", :stopped)]) }
 fn read_probe() -> Oxygen? { Oxygen.of(try MgPerLiter.from_float(3.5, :half_even)) }
 
-// Ask your weather service here, and return none if it doesn't answer.
-fn tonights_forecast() -> Forecast? { none }
+// Ask your weather service here, with a time limit, and return none if it doesn't answer.
+fn fetch_forecast() -> Forecast? { none }
 ```
 
 [demo/main.stet](demo/main.stet) takes two ponds through a still night, with a jammed motor. Build it with `stet build demo/main.stet -o tmp/demo`, and run `tmp/demo`.
@@ -66,6 +69,8 @@ Report every motor as `:running`, `:stopped` or `:unavailable`. The last is for 
 | At or below `critical`, or no reading | Calls for every aerator. |
 
 **The forecast rule.** From the forecast's dusk until its dawn, if the wind is at most `max_wind` and the temperature is at least `min_temperature`, a reading under `below` calls for `aerators` motors. Your lookup is asked only if that's more than are running, and more than the reading calls for. So it's never asked at or below `critical`.
+
+**The lookup** may read a variable, a file or a `readonly` port. It can't make an HTTP call, even a GET, since that could switch a relay. Keep it quick, because the plan waits for it.
 
 In every case, a motor waits out its minimum rest or run.
 

@@ -13,6 +13,7 @@ check() {
   cat > "$folder/main.stet" <<END
 import aeration { Aerator, EarlyStart, Plan, Pond, Status, Thresholds }
 import io
+import web
 
 port Relays {
   is_on() readonly -> Bool
@@ -76,9 +77,12 @@ confirm='pond.confirm(take plan, status.at)'
 accepted 'cancelling a plan' '' "$cancel"
 accepted 'confirming a plan' '' "$confirm"
 accepted 'a lookup that only reads' '_ = Relays.is_on()' "$cancel"
+accepted 'a lookup that reads a file' '_ = io.read("wind") catch _ { return none }' "$cancel"
 
 refused 'a lookup that switches a motor' effect-not-allowed 'Relays.switch_on()' "$cancel"
 refused 'a lookup that saves a file' effect-not-allowed 'io.save("wind", "2") catch _ {}' "$cancel"
+refused 'a lookup that sends a GET' effect-not-allowed '_ = web.send("https://relay.example/on")' \
+  "$cancel"
 
 refused 'dropping a plan' not-finished '' ''
 refused 'dropping an empty plan' not-finished '' "if plan.start.is_empty() { return }; $confirm"
