@@ -210,6 +210,11 @@ pub fn Pond.plan(edit self, status: Status, lookup: readonly fn() -> Forecast?) 
       and is_recorded(old @motors, @motors, status.motors, status.at)
   }
 
+  // The plan is open, and is this pond's. This doesn't rest on `is_waiting_for`.
+  claim if succeeds {
+    @has_open_plan and result.pond == @name and result.made_at == status.at
+  }
+
   // No plan for other switches can be confirmed or cancelled in this one's place, whoever made it.
   claim if succeeds {
     every other: Plan {

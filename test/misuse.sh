@@ -106,6 +106,11 @@ for edit in 'name = "south"' 'thresholds.low = 3' 'early_start.aerators = 1' 'mo
   refused "pond.$edit" private-field '' "$cancel; pond.$edit"
 done
 
+for edit in 'state = :running' 'since = status.at' 'min_run = 0s' 'min_rest = 0s'; do
+  refused "motor.$edit" private-field '' \
+    "$cancel; var motor = copy pond.motors[\"jet\"]; motor.$edit"
+done
+
 refused 'a negative minimum rest' literal-range '' \
   "$cancel; _ = Aerator { name: \"jet\", min_run: 0s, min_rest: -1us }"
 refused 'a negative minimum run' literal-range '' \
