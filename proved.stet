@@ -152,14 +152,12 @@ pub fn lower_reading_gets_no_less_air(
 
   at_higher = air_called_for(edit pond, status, forecast)
   spec motors = pond.motors
-  spec running = pond.running_count()
   at_lower = air_called_for(edit pond, Status { ..status, oxygen: lower }, forecast)
 
   // Both plans were made from the same report, so they began with the same motors running.
   prove pond.motors.keys() == motors.keys()
   prove every name, motor in motors { pond.motors.get(name) == motor }
   prove pond.motors.values() == motors.values()
-  prove pond.running_count() == running
   proof less_oxygen_never_gets_less_air(pond.thresholds, lower, status.oxygen else 0, motors.size)
   at_lower >= at_higher
 }
