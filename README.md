@@ -55,10 +55,10 @@ fn fetch_forecast() -> Forecast? { none }
 |-|-|
 | `pond.plan(status, lookup)` | Records the motors' states, and returns a `Plan` with `start`, `stop`, a `reason` and a `shortfall`. Raise an alarm on a shortfall, since the pond needs that many more aerators than can start. |
 | `pond.confirm(take plan, at)` | Records that the whole plan was carried out. Read the clock after the last switch. |
-| `pond.cancel(take plan)` | Drops the plan. If you carried out part of it, call `report` next. |
+| `pond.cancel(take plan)` | Drops the plan. If you carried out part of it, call `report` next, before you undo any of it. A run that's never reported earns the motor no rest. |
 | `pond.report(motors, at)` | Records the motors' states without making a plan. |
 
-Report every motor as `:running`, `:stopped` or `:unavailable`. The last is for one that has tripped, is locked out or can't be reached, and another aerator then stands in for it. `Oxygen.of(x)` turns an `MgPerLiter` into a reading, or into none if it's outside 0 to 100 mg/L.
+Report every motor as `:running`, `:stopped` or `:unavailable`. The last is for one that has tripped, is locked out or can't be reached, and another aerator then stands in for it. It begins a full rest or run when it's back. `Oxygen.of(x)` turns an `MgPerLiter` into a reading, or into none if it's outside 0 to 100 mg/L.
 
 ## What it decides
 | Oxygen | The plan |
@@ -81,7 +81,7 @@ In every case, a motor waits out its minimum rest or run.
 - Between the thresholds, a motor starts only if your lookup returned a calm, warm night that's now under way.
 - Below `low`, a pond that has a rested motor is never left with nothing running or starting. At `critical`, or with no reading, every rested motor is started.
 - A plan starts just enough motors to reach the number that's called for, or else every rested one, with the rest as its shortfall. That number rises at even steps from `low` to `critical`.
-- Whatever the forecast, a lower reading never calls for fewer aerators. On a calm, warm night, any reading under `below` calls for at least the early start's number.
+- Whatever the forecast, a lower reading never leaves fewer aerators running or called for. On a calm, warm night, that's at least the early start's number at any reading under `below`.
 - A plan's `reason` is `:calm_warm_night` just when the forecast rule applied. Otherwise it says where the reading lies, or that there was none.
 - Aerators take turns. No rested one is passed over for one that was asked to start more recently, and ties go in the order of setup.
 - Your lookup is asked at most once for each plan, and just when the forecast rule above says. It isn't asked with no reading, or for a request that's refused.
@@ -97,6 +97,6 @@ In every case, a motor waits out its minimum rest or run.
 
 **Not checked:** that each real pond has just one `Pond`, with a name of its own. Two `Pond`s for one real pond would each allow switches that the other didn't know of. Two that share a name can't tell their plans apart if those have the same time and switches.
 
-**Only tested:** which error `Pond` or `plan` gives when it refuses, and which numbers `Oxygen.of` accepts. The tests also compare a pond with a plain model, over generated runs.
+**Only tested:** which error `Pond` or `plan` gives when it refuses, and which numbers `Oxygen.of` accepts. The tests also compare a pond with a plain model, over generated runs, and [test/readme.sh](test/readme.sh) runs the example above.
 
 To check all of this, run `stet prove --thorough` and then `stet test --thorough --scripts`.
