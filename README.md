@@ -33,6 +33,8 @@ fn main() {
     for name in plan.start { Console.print("start {name}") }
     for name in plan.stop { Console.print("stop {name}") }
     if plan.shortfall > 0 { Console.print("alarm: short of {plan.shortfall}") }
+
+    // allow(slow-guard): checking a plan only goes through the names of its own motors.
     pond.confirm(take plan, Clock.monotonic())
 
     // A lookup can't use the network, so fetch between rounds, where no start has to wait for it.
@@ -42,7 +44,10 @@ fn main() {
 }
 
 // Read your own relays and probe in these two.
-fn read_motors() -> Map<Text, MotorState> { Map.of_pairs([("paddle", :stopped), ("jet", :stopped)]) }
+fn read_motors() -> Map<Text, MotorState> {
+  Map.of_pairs([("paddle", :stopped), ("jet", :stopped)])
+}
+
 fn read_probe() -> Oxygen? { Oxygen.of(try MgPerLiter.from_float(3.5, :half_even)) }
 
 // Ask your weather service here, with a time limit, and return none if it doesn't answer.
