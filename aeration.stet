@@ -72,6 +72,12 @@ pub unique type Plan {
 
   // How many more aerators are called for, but are resting or unavailable.
   pub readonly shortfall: Size,
+
+  // The pond has no reading to go by, so the plan calls for every aerator.
+  pub readonly probe_alarm: Bool,
+
+  // Oxygen is at or below the critical threshold, however many aerators are running.
+  pub readonly critical_alarm: Bool,
 } must finish
 
 pub type SetupError =
@@ -408,7 +414,16 @@ fn Pond.open_plan(edit self, status: Status, forecast: Forecast?) -> Plan {
   @has_open_plan = true
   @planned_start = start
   @planned_stop = stop
-  Plan { pond: @name, made_at: status.at, reason, start, stop, shortfall: needed - start.size }
+  Plan {
+    pond: @name,
+    made_at: status.at,
+    reason,
+    start,
+    stop,
+    shortfall: needed - start.size,
+    probe_alarm: reason is :no_reading,
+    critical_alarm: @thresholds.is_critical(status.oxygen),
+  }
 }
 
 // Returns how many aerators should be running at the least, and why. There's only a forecast if

@@ -14,6 +14,10 @@ pub data Thresholds {
 
 internal fn Thresholds.are_in_order(self) -> Bool { @critical < @low < @high }
 
+internal fn Thresholds.is_critical(self, reading: Oxygen?) -> Bool {
+  reading is some(oxygen) and oxygen <= @critical
+}
+
 // The first aerator is called for just below the low threshold and the last at the critical one,
 // with the others spaced evenly between them.
 internal fn Thresholds.aerators_for(self, oxygen: Oxygen, installed: Size) -> Size {

@@ -92,10 +92,11 @@ refused 'ending a plan twice' use-after-move '' "$confirm; $cancel"
 refused 'copying a plan' unmet-trait '' "pond.cancel(copy plan); $confirm"
 refused 'forging a plan' private-field '' "$cancel; pond.cancel(Plan {
     pond: \"north\", made_at: status.at, reason: :no_reading, start: Set(), stop: Set(), shortfall: 0,
+    probe_alarm: false, critical_alarm: false,
   })"
 
 for edit in 'start.add("jet")' 'stop.add("jet")' 'pond = "south"' 'made_at = status.at' \
-  'reason = :no_reading' 'shortfall = 0'; do
+  'reason = :no_reading' 'shortfall = 0' 'probe_alarm = false' 'critical_alarm = false'; do
   refused "plan.$edit" private-field '' "plan.$edit; $confirm"
 done
 
