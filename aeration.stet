@@ -8,6 +8,7 @@ must not panic
 import ./motor
 import ./night
 import ./oxygen
+import ./probe
 
 pub type Aerator = motor.Aerator
 pub type MinimumTime = motor.MinimumTime
@@ -20,6 +21,8 @@ pub type Celsius = night.Celsius
 pub type EarlyStart = night.EarlyStart
 pub type Forecast = night.Forecast
 pub type MetersPerSecond = night.MetersPerSecond
+pub type ProbeWatch = probe.ProbeWatch
+pub type WatchError = probe.WatchError
 
 // A pond can't be copied, since two records of the same motors would each allow a switch that the
 // other didn't know of.
@@ -27,6 +30,7 @@ pub unique type Pond {
   pub readonly name: Text,
   pub readonly thresholds: Thresholds,
   pub readonly early_start: EarlyStart,
+  pub readonly watch: ProbeWatch?,
   pub readonly motors: Map<Text, Motor>,
   pub readonly reported_at: MonotonicTime,
   pub readonly has_open_plan: Bool,
@@ -42,7 +46,10 @@ pub unique type Pond {
   claim 1 <= @early_start.aerators <= @motors.size
   claim every _, motor in @motors { motor.since <= @reported_at }
   claim every pub method {
-    @name == old @name and @thresholds == old @thresholds and @early_start == old @early_start
+    @name == old @name
+      and @thresholds == old @thresholds
+      and @early_start == old @early_start
+      and @watch == old @watch
   }
 
   // The motors stay in the order of setup, and only a plan uses up a turn.
@@ -117,6 +124,7 @@ pub fn Pond.new(
   thresholds: Thresholds,
   early_start: EarlyStart,
   aerators: [Aerator],
+  watch: ProbeWatch? = none,
 ) -> Pond fails SetupError {
   claim succeeds
     == (thresholds.critical < thresholds.low < early_start.below <= thresholds.high
@@ -147,6 +155,7 @@ pub fn Pond.new(
     result.name == name
       and result.thresholds == thresholds
       and result.early_start == early_start
+      and result.watch == watch
       and result.motors.keys() == aerators.map(aerator => aerator.name)
   }
 
@@ -165,6 +174,7 @@ pub fn Pond.new(
     name,
     thresholds,
     early_start,
+    watch,
     motors,
     reported_at: MonotonicTime.distant_past(),
     has_open_plan: false,

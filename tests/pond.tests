@@ -1,4 +1,4 @@
-import ../aeration { EarlyStart, MotorState, Pond, Status, Thresholds }
+import ../aeration { EarlyStart, MotorState, Pond, ProbeWatch, Status, Thresholds }
 import ./helpers {
   aerator, early_start, minute, no_forecast, pond_with, states, status, thresholds,
 }
@@ -20,6 +20,13 @@ test "an early start that the pond couldn't make is refused" {
   bad_count = EarlyStart { ..early_start, aerators: each(0, 3) }
   expect Pond("north", thresholds, bad_count, aerators) fails :early_count_out_of_range
   expect Pond("north", thresholds, EarlyStart { ..early_start, below: 7 }, aerators) succeeds
+}
+
+test "a pond has a probe watch only if it's given one" {
+  aerators = [aerator("a"), aerator("b")]
+  watch = ProbeWatch(jump: 1, band: 0.02, stuck_time: 60m, grace: 15m)
+  expect Pond("north", thresholds, early_start, aerators, watch).watch == watch
+  expect Pond("north", thresholds, early_start, aerators).watch is none
 }
 
 test "a report restarts the timers of just the motors that changed" {
