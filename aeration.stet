@@ -8,7 +8,7 @@ must not panic
 import ./motor
 import ./night
 import ./oxygen
-import ./probe
+import ./probe { History, Judgment }
 
 pub type Aerator = motor.Aerator
 pub type MinimumTime = motor.MinimumTime
@@ -22,6 +22,7 @@ pub type EarlyStart = night.EarlyStart
 pub type Forecast = night.Forecast
 pub type MetersPerSecond = night.MetersPerSecond
 pub type ProbeWatch = probe.ProbeWatch
+pub type Verdict = probe.Verdict
 pub type WatchError = probe.WatchError
 
 // A pond can't be copied, since two records of the same motors would each allow a switch that the
@@ -37,6 +38,8 @@ pub unique type Pond {
 
   // When a plan last asked for each aerator to start, whether or not that plan was carried out.
   last_asked: Map<Text, MonotonicTime> = Map(),
+
+  history: History = History {},
 
   // What the latest plan switches.
   planned_start: Set<Text> = Set(),
@@ -73,6 +76,7 @@ pub type Reason = no_reading | low_oxygen | calm_warm_night | between_thresholds
 pub unique type Plan {
   pub readonly pond: Text,
   pub readonly made_at: MonotonicTime,
+  pub readonly verdict: Verdict,
   pub readonly reason: Reason,
   pub readonly start: Set<Text>,
   pub readonly stop: Set<Text>,
@@ -340,8 +344,9 @@ pub fn Pond.plan(edit self, status: Status, lookup: readonly fn() -> Forecast?) 
   }
 
   @report(status.motors, status.at)
-  forecast = if @needs_forecast(status) { ask(lookup) } else { none }
-  @open_plan(status, forecast)
+  judgment = @judge(status)
+  forecast = if @needs_forecast(judgment) { ask(lookup) } else { none }
+  @open_plan(status, judgment, forecast)
 }
 
 // Records that the whole plan was carried out. Read the clock for `at` after the last switch, since
@@ -405,9 +410,15 @@ pub fn Pond.running_count(self) -> Size {
   @motors.count((_, motor) => motor.state is :running)
 }
 
+fn Pond.judge(edit self, status: Status) -> Judgment {
+  if @watch is some(watch) { return watch.judge(edit @history, status.oxygen, status.at) }
+  verdict: Verdict = if status.oxygen is none { :missing } else { :believed }
+  Judgment { verdict, oxygen: status.oxygen }
+}
+
 // Whether a calm, warm night would call for more aerators than the pond gets without one.
-fn Pond.needs_forecast(self, status: Status) -> Bool {
-  oxygen = status.oxygen else return false
+fn Pond.needs_forecast(self, judgment: Judgment) -> Bool {
+  oxygen = judgment.oxygen else return false
   by_reading = @thresholds.aerators_for(oxygen, @motors.size)
   oxygen < @early_start.below and max(by_reading, @running_count()) < @early_start.aerators
 }
@@ -415,8 +426,8 @@ fn Pond.needs_forecast(self, status: Status) -> Bool {
 // The lookup is only called through this, since a claim can't name the calls of a parameter.
 fn ask(lookup: readonly fn() -> Forecast?) -> Forecast? { lookup() }
 
-fn Pond.open_plan(edit self, status: Status, forecast: Forecast?) -> Plan {
-  (reason, wanted) = @demand(status, forecast)
+fn Pond.open_plan(edit self, status: Status, judgment: Judgment, forecast: Forecast?) -> Plan {
+  (reason, wanted) = @demand(judgment, forecast, status.wall_clock)
   needed = max(wanted - @running_count(), 0)
   start = @choose_starts(needed)
   stop = if reason is :high_oxygen { @choose_stops() } else { Set<Text>() }
@@ -427,6 +438,7 @@ fn Pond.open_plan(edit self, status: Status, forecast: Forecast?) -> Plan {
   Plan {
     pond: @name,
     made_at: status.at,
+    verdict: judgment.verdict,
     reason,
     start,
     stop,
@@ -438,11 +450,16 @@ fn Pond.open_plan(edit self, status: Status, forecast: Forecast?) -> Plan {
 
 // Returns how many aerators should be running at the least, and why. There's only a forecast if
 // `needs_forecast` asked for one.
-fn Pond.demand(self, status: Status, forecast: Forecast?) -> (Reason, Size) {
+fn Pond.demand(
+  self,
+  judgment: Judgment,
+  forecast: Forecast?,
+  wall_clock: Moment,
+) -> (Reason, Size) {
   // A failed probe could be hiding a collapse, and wasted power costs less than a dead pond.
-  oxygen = status.oxygen else return (:no_reading, @motors.size)
+  oxygen = judgment.oxygen else return (:no_reading, @motors.size)
   if oxygen > @thresholds.high { return (:high_oxygen, 0) }
-  if forecast is some(tonight) and @early_start.applies(tonight, status.wall_clock) {
+  if forecast is some(tonight) and @early_start.applies(tonight, wall_clock) {
     return (:calm_warm_night, @early_start.aerators)
   }
 

@@ -1,6 +1,6 @@
 // Whether a pond's probe can be believed, and what to go by when it can't.
 
-import ./oxygen { MgPerLiter }
+import ./oxygen { MgPerLiter, Oxygen }
 
 pub type ProbeWatch {
   // A reading that's more than this above each of the last two believed ones has jumped.
@@ -48,4 +48,51 @@ pub fn ProbeWatch.new(
   if stuck_time <= 0s { fail :stuck_time_not_positive }
   if grace < 0s { fail :negative_grace }
   ProbeWatch { jump, band, stuck_time, grace }
+}
+
+pub type Verdict = missing | jumped | stuck | believed
+
+// The verdict on a reading, and the oxygen to plan for, which is none if there's nothing to go by.
+internal data Judgment { verdict: Verdict, oxygen: Oxygen? }
+
+internal data Reading { oxygen: Oxygen, at: MonotonicTime }
+
+// What a watched pond remembers of its readings.
+internal data History {
+  last_believed: Reading? = none,
+  believed_before: Oxygen? = none,
+  stretch_start: Reading? = none,
+}
+
+// Judges a reading, and remembers it for the next.
+internal fn ProbeWatch.judge(
+  self,
+  edit history: History,
+  reading: Oxygen?,
+  at: MonotonicTime,
+) -> Judgment {
+  oxygen = reading else return Judgment { verdict: :missing, oxygen: none }
+
+  // This comes first, since a jumped reading counts in a stretch too.
+  start = @stretch_start(history, Reading { oxygen, at })
+  history.stretch_start = start
+
+  if @has_jumped(history, oxygen) { return Judgment { verdict: :jumped, oxygen: none } }
+  if at - start.at >= @stuck_time { return Judgment { verdict: :stuck, oxygen: none } }
+
+  history.believed_before = history.last_believed?.oxygen
+  history.last_believed = Reading { oxygen, at }
+  Judgment { verdict: :believed, oxygen }
+}
+
+// Returns the first reading of the stretch that this one is in.
+fn ProbeWatch.stretch_start(self, history: History, reading: Reading) -> Reading {
+  first = history.stretch_start else return reading
+  if (reading.oxygen - first.oxygen).abs() <= @band { first } else { reading }
+}
+
+// It takes two believed readings, so that one stray low doesn't make the true ones look jumped.
+fn ProbeWatch.has_jumped(self, history: History, oxygen: Oxygen) -> Bool {
+  last = history.last_believed else return false
+  oxygen - max(last.oxygen, history.believed_before else last.oxygen) > @jump
 }

@@ -92,18 +92,20 @@ refused 'ending a plan twice' use-after-move '' "$confirm; $cancel"
 refused 'copying a plan' unmet-trait '' "pond.cancel(copy plan); $confirm"
 refused 'forging a plan' private-field '' "$cancel; pond.cancel(Plan {
     pond: \"north\", made_at: status.at, reason: :no_reading, start: Set(), stop: Set(), shortfall: 0,
-    probe_alarm: false, critical_alarm: false,
+    verdict: :believed, probe_alarm: false, critical_alarm: false,
   })"
 
 for edit in 'start.add("jet")' 'stop.add("jet")' 'pond = "south"' 'made_at = status.at' \
-  'reason = :no_reading' 'shortfall = 0' 'probe_alarm = false' 'critical_alarm = false'; do
+  'reason = :no_reading' 'shortfall = 0' 'probe_alarm = false' 'critical_alarm = false' \
+  'verdict = :believed'; do
   refused "plan.$edit" private-field '' "plan.$edit; $confirm"
 done
 
 refused 'copying a pond' unmet-trait '' "$cancel; _ = copy pond"
 for edit in 'name = "south"' 'thresholds.low = 3' 'early_start.aerators = 1' 'motors.clear()' \
   'reported_at = status.at' 'has_open_plan = false' 'last_asked.clear()' \
-  'planned_start.clear()' 'planned_stop.clear()' 'watch = none'; do
+  'planned_start.clear()' 'planned_stop.clear()' 'watch = none' \
+  'history.last_believed = none'; do
   refused "pond.$edit" private-field '' "$cancel; pond.$edit"
 done
 
