@@ -84,10 +84,10 @@ pub unique type Plan {
   // How many more aerators are called for, but are resting or unavailable.
   pub readonly shortfall: Size,
 
-  // The pond has no reading to go by, so the plan calls for every aerator.
+  // The pond has neither a believed reading nor a stand-in, so the plan calls for every aerator.
   pub readonly probe_alarm: Bool,
 
-  // Oxygen is at or below the critical threshold, however many aerators are running.
+  // The reading, believed or not, or its stand-in is at or below the critical threshold.
   pub readonly critical_alarm: Bool,
 } must finish
 
@@ -214,7 +214,8 @@ pub fn Pond.report(edit self, states: Map<Text, MotorState>, at: MonotonicTime) 
   @reported_at = at
 }
 
-// Records the motors' states as `report` does, and then decides which of them to switch.
+// Records the motors' states as `report` does, and then decides which of them to switch. If the
+// reading isn't believed, the plan is for its stand-in, or else for no reading, and stops nothing.
 //
 // `lookup` returns tonight's forecast, or none if it has none. It's called at most once, and only
 // if a calm, warm night would call for more aerators than are running or the reading calls for.
@@ -430,7 +431,8 @@ fn Pond.open_plan(edit self, status: Status, judgment: Judgment, forecast: Forec
   (reason, wanted) = @demand(judgment, forecast, status.wall_clock)
   needed = max(wanted - @running_count(), 0)
   start = @choose_starts(needed)
-  stop = if reason is :high_oxygen { @choose_stops() } else { Set<Text>() }
+  may_stop = reason is :high_oxygen and judgment.verdict is :believed
+  stop = if may_stop { @choose_stops() } else { Set<Text>() }
   for name in start { @last_asked[name] = status.at }
   @has_open_plan = true
   @planned_start = start
@@ -444,7 +446,8 @@ fn Pond.open_plan(edit self, status: Status, judgment: Judgment, forecast: Forec
     stop,
     shortfall: needed - start.size,
     probe_alarm: reason is :no_reading,
-    critical_alarm: @thresholds.is_critical(status.oxygen),
+    critical_alarm: @thresholds.is_critical(status.oxygen)
+      or @thresholds.is_critical(judgment.oxygen),
   }
 }
 

@@ -71,18 +71,25 @@ internal fn ProbeWatch.judge(
   reading: Oxygen?,
   at: MonotonicTime,
 ) -> Judgment {
-  oxygen = reading else return Judgment { verdict: :missing, oxygen: none }
+  verdict = @record(edit history, reading, at)
+  oxygen = if verdict is :believed { reading } else { @stand_in(history, reading, at) }
+  Judgment { verdict, oxygen }
+}
+
+// Adds a reading to the history, and returns the verdict on it.
+fn ProbeWatch.record(self, edit history: History, reading: Oxygen?, at: MonotonicTime) -> Verdict {
+  oxygen = reading else return :missing
 
   // This comes first, since a jumped reading counts in a stretch too.
   start = @stretch_start(history, Reading { oxygen, at })
   history.stretch_start = start
 
-  if @has_jumped(history, oxygen) { return Judgment { verdict: :jumped, oxygen: none } }
-  if at - start.at >= @stuck_time { return Judgment { verdict: :stuck, oxygen: none } }
+  if @has_jumped(history, oxygen) { return :jumped }
+  if at - start.at >= @stuck_time { return :stuck }
 
   history.believed_before = history.last_believed?.oxygen
   history.last_believed = Reading { oxygen, at }
-  Judgment { verdict: :believed, oxygen }
+  :believed
 }
 
 // Returns the first reading of the stretch that this one is in.
@@ -95,4 +102,11 @@ fn ProbeWatch.stretch_start(self, history: History, reading: Reading) -> Reading
 fn ProbeWatch.has_jumped(self, history: History, oxygen: Oxygen) -> Bool {
   last = history.last_believed else return false
   oxygen - max(last.oxygen, history.believed_before else last.oxygen) > @jump
+}
+
+// The doubted reading may be true, so the stand-in is never above it.
+fn ProbeWatch.stand_in(self, history: History, doubted: Oxygen?, at: MonotonicTime) -> Oxygen? {
+  last = try history.last_believed
+  if at - last.at >= @grace { return none }
+  min(last.oxygen, doubted else last.oxygen)
 }

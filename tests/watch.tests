@@ -1,7 +1,7 @@
 import ../aeration {
-  Aerator, EarlyStart, Forecast, MotorState, Oxygen, Pond, ProbeWatch, Reason, Verdict,
+  Aerator, EarlyStart, Forecast, MotorState, Oxygen, Pond, ProbeWatch, Reason, Status, Verdict,
 }
-import ./helpers { early_start, minute, no_forecast, status, thresholds }
+import ./helpers { early_start, minute, no_forecast, status, thresholds, wall_minute }
 
 const all_four: List<Text> = ["a", "b", "c", "d"]
 
@@ -46,6 +46,10 @@ fn round(edit pond: Pond, oxygen: Oxygen?, at: Int, forecast: Forecast? = none) 
   said
 }
 
+fn plan_and_cancel(edit pond: Pond, request: Status) {
+  pond.cancel(pond.plan(request, no_forecast))
+}
+
 fn believed(reason: Reason) -> Said { Said { verdict: :believed, reason } }
 
 // The plan for no reading.
@@ -53,10 +57,33 @@ fn blind(verdict: Verdict, start: List<Text> = []) -> Said {
   Said { verdict, reason: :no_reading, start, probe_alarm: true }
 }
 
+test "a bubble on the probe switches nothing" {
+  var pond = four_motor_pond(usual_watch(), ["a", "b", "c"])
+  expect round(edit pond, 2.5, 0) == believed(:low_oxygen)
+  expect round(edit pond, 7.8, 5) == Said { verdict: :jumped, reason: :low_oxygen }
+  expect round(edit pond, 2.45, 10) == believed(:low_oxygen)
+}
+
 test "without a watch, a bubble is believed and stops the motors" {
   var pond = four_motor_pond(none, ["a", "b", "c"])
   expect round(edit pond, 2.5, 0) == believed(:low_oxygen)
   expect round(edit pond, 7.8, 5) == Said { ..believed(:high_oxygen), stop: ["a", "b", "c"] }
+}
+
+test "a probe that's out of the water stays jumped, and starts every motor after the grace time" {
+  var pond = four_motor_pond(usual_watch(), ["a", "b", "c"])
+  expect round(edit pond, 2.5, 0) == believed(:low_oxygen)
+  expect round(edit pond, 7.8, 5) == Said { verdict: :jumped, reason: :low_oxygen }
+  expect round(edit pond, 7.8, 10) == Said { verdict: :jumped, reason: :low_oxygen }
+  expect round(edit pond, 7.8, 15) == blind(:jumped, ["d"])
+  expect round(edit pond, 7.8, 70) == blind(:jumped)
+}
+
+test "a rise of just the jump is believed, and any more isn't" {
+  var pond = four_motor_pond(usual_watch())
+  expect round(edit pond, 5, 0) == believed(:between_thresholds)
+  expect round(edit pond, 6, 5) == believed(:between_thresholds)
+  expect round(edit pond, 7.01, 10) == Said { verdict: :jumped, reason: :between_thresholds }
 }
 
 test "one stray low reading is acted on, and doesn't make the next look jumped" {
@@ -80,9 +107,66 @@ test "a jumped reading begins a stretch, and ends the one before" {
   var pond = four_motor_pond(usual_watch())
   expect round(edit pond, 5, 0).verdict == :believed
   expect round(edit pond, 6.01, 5).verdict == :jumped
-  (oxygen, verdict) =
-    each((Oxygen.units(600), Verdict.stuck), (Oxygen.units(500), Verdict.believed))
+  (oxygen, verdict) = each<(Oxygen, Verdict)>((6, :stuck), (5, :believed))
   expect round(edit pond, oxygen, 65).verdict == verdict
+}
+
+test "a frozen probe is stuck until its reading leaves the band" {
+  var pond = four_motor_pond(usual_watch())
+  expect round(edit pond, 7.7, 0) == believed(:high_oxygen)
+  expect round(edit pond, 7.72, 30) == believed(:high_oxygen)
+  expect round(edit pond, none, 40) == Said { verdict: :missing, reason: :high_oxygen }
+  expect round(edit pond, 7.68, 55) == believed(:high_oxygen)
+  expect round(edit pond, 7.7, 60) == Said { verdict: :stuck, reason: :high_oxygen }
+  expect round(edit pond, 7.7, 70) == blind(:stuck, all_four)
+  expect round(edit pond, 7.67, 90) == Said { ..believed(:high_oxygen), stop: all_four }
+}
+
+test "a high stand-in for a dropped reading stops nothing" {
+  var pond = four_motor_pond(usual_watch())
+  pond.report(motors_with(["a"]), minute(-15))
+  expect round(edit pond, 8, 0) == believed(:high_oxygen)
+  expect round(edit pond, none, 5) == Said { verdict: :missing, reason: :high_oxygen }
+  expect round(edit pond, 8.1, 10) == Said { ..believed(:high_oxygen), stop: ["a"] }
+}
+
+test "a stand-in gets the forecast rule, even if its own plan was cancelled" {
+  tonight = Forecast { dusk: wall_minute(0), dawn: wall_minute(600), wind: 0, temperature: 28 }
+  var pond = four_motor_pond(usual_watch())
+  plan = pond.plan(status(pond, 5.5, minute(0)), () => tonight)
+  expect plan.start.keys() == ["a"]
+  pond.cancel(take plan)
+  expect round(edit pond, none, 5, tonight)
+    == Said { verdict: :missing, reason: :calm_warm_night, start: ["b"] }
+}
+
+test "a doubted reading stands in if it's the lower" {
+  var pond = four_motor_pond(usual_watch())
+  expect round(edit pond, 4.01, 0) == believed(:between_thresholds)
+  expect round(edit pond, 4.01, 55) == believed(:between_thresholds)
+  expect round(edit pond, 3.99, 60) == Said { verdict: :stuck, reason: :low_oxygen, start: ["a"] }
+}
+
+test "a critical stand-in raises the critical alarm, for as long as it stands in" {
+  var pond = four_motor_pond(usual_watch(), all_four)
+  (oxygen, verdict) = each<(Oxygen?, Verdict)>((7.8, :jumped), (none, :missing))
+  expect round(edit pond, 2, 0).critical_alarm
+  expect round(edit pond, oxygen, 14) == Said { verdict, reason: :low_oxygen, critical_alarm: true }
+  expect round(edit pond, oxygen, 15) == blind(verdict)
+}
+
+test "with no grace time, nothing stands in" {
+  var pond = four_motor_pond(ProbeWatch(jump: 1, band: 0, stuck_time: 60m, grace: 0s))
+  expect round(edit pond, 8, 0) == believed(:high_oxygen)
+  expect round(edit pond, none, 0) == blind(:missing, all_four)
+}
+
+test "a doubted reading waits for the minimum rest" {
+  var pond = four_motor_pond(usual_watch(), ["a"])
+  expect round(edit pond, 8, 0).stop == ["a"]
+  pond.report(motors_with(["b"]), minute(5))
+  pond.report(motors_with([]), minute(10))
+  expect round(edit pond, 9.01, 15) == Said { ..blind(:jumped, ["a", "c", "d"]), shortfall: 1 }
 }
 
 test "no reading in the very first plan starts every motor" {
@@ -107,6 +191,24 @@ test "without a watch, a reading is only missing or believed, and nothing stands
 
 test "a reading counts if its plan is cancelled" {
   var pond = four_motor_pond(usual_watch())
-  pond.cancel(pond.plan(status(pond, 5, minute(0)), no_forecast))
+  plan_and_cancel(edit pond, status(pond, 5, minute(0)))
   expect round(edit pond, 6.5, 5).verdict == :jumped
+}
+
+test "a reading doesn't count if its request is refused" {
+  var pond = four_motor_pond(usual_watch())
+  expect round(edit pond, 5, 0) == believed(:between_thresholds)
+  var without_d = status(pond, 6, minute(5))
+  without_d.motors.retain((name, _) => name != "d")
+  expect plan_and_cancel(edit pond, without_d) fails :missing_aerator("d")
+  expect round(edit pond, 6.5, 10) == Said { verdict: :jumped, reason: :between_thresholds }
+}
+
+test "setting the date changes neither the grace time nor the stuck time" {
+  var pond = four_motor_pond(usual_watch())
+  expect round(edit pond, 5, 0) == believed(:between_thresholds)
+  reset = Status { ..status(pond, each(5, 9), minute(5)), wall_clock: wall_minute(100_000) }
+  plan = pond.plan(reset, no_forecast)
+  expect plan.verdict != :stuck and plan.reason == :between_thresholds
+  pond.cancel(take plan)
 }
