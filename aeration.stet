@@ -395,6 +395,14 @@ pub fn Pond.cancel(edit self, take plan: Plan) {
   @has_open_plan = false
 }
 
+// Says that the probe has been serviced, so that its next reading is believed, whatever it is. This
+// may be called at any time, even while a plan is open.
+pub fn Pond.probe_serviced(edit self) {
+  claim identical(self, Pond { ..old self, history: History {} })
+
+  @history = History {}
+}
+
 // Whether this is the pond's open plan. Two ponds may have one name and plan at one time, so the
 // switches have to match too.
 pub fn Pond.is_waiting_for(self, plan: Plan) -> Bool {

@@ -70,13 +70,15 @@ test "without a watch, a bubble is believed and stops the motors" {
   expect round(edit pond, 7.8, 5) == Said { ..believed(:high_oxygen), stop: ["a", "b", "c"] }
 }
 
-test "a probe that's out of the water stays jumped, and starts every motor after the grace time" {
+test "a probe that's out of the water starts every motor, and stays jumped until it's serviced" {
   var pond = four_motor_pond(usual_watch(), ["a", "b", "c"])
   expect round(edit pond, 2.5, 0) == believed(:low_oxygen)
   expect round(edit pond, 7.8, 5) == Said { verdict: :jumped, reason: :low_oxygen }
   expect round(edit pond, 7.8, 10) == Said { verdict: :jumped, reason: :low_oxygen }
   expect round(edit pond, 7.8, 15) == blind(:jumped, ["d"])
   expect round(edit pond, 7.8, 70) == blind(:jumped)
+  pond.probe_serviced()
+  expect round(edit pond, 7.8, 75) == Said { ..believed(:high_oxygen), stop: all_four }
 }
 
 test "a rise of just the jump is believed, and any more isn't" {
@@ -211,4 +213,42 @@ test "setting the date changes neither the grace time nor the stuck time" {
   plan = pond.plan(reset, no_forecast)
   expect plan.verdict != :stuck and plan.reason == :between_thresholds
   pond.cancel(take plan)
+}
+
+test "a serviced probe begins a new stretch" {
+  var pond = four_motor_pond(usual_watch())
+  expect round(edit pond, 5, 0).verdict == :believed
+  expect round(edit pond, 5, 60).verdict == :stuck
+  pond.probe_serviced()
+  expect round(edit pond, 5, 65).verdict == :believed
+  expect round(edit pond, 5, 124).verdict == :believed
+  expect round(edit pond, 5, 125).verdict == :stuck
+}
+
+test "a serviced probe has no stand-in" {
+  var pond = four_motor_pond(usual_watch())
+  expect round(edit pond, 8, 0) == believed(:high_oxygen)
+  pond.probe_serviced()
+  expect round(edit pond, none, 1) == blind(:missing, all_four)
+}
+
+test "a serviced probe's jumps aren't measured from either of its old readings" {
+  var pond = four_motor_pond(usual_watch())
+  expect round(edit pond, 8, 0).verdict == :believed
+  expect round(edit pond, 8, 5).verdict == :believed
+  pond.probe_serviced()
+  expect round(edit pond, 5, 10).verdict == :believed
+  expect round(edit pond, 6.01, 15).verdict == :jumped
+}
+
+test "servicing the probe leaves an open plan, the motors and their turns alone" {
+  var pond = four_motor_pond(each<ProbeWatch?>(usual_watch(), none))
+  plan_and_cancel(edit pond, status(pond, 3.9, minute(0)))
+  plan = pond.plan(status(pond, 3.9, minute(5)), no_forecast)
+  before = copy pond.motors
+  pond.probe_serviced()
+  expect pond.is_waiting_for(plan) and pond.motors == before
+  pond.confirm(take plan, minute(6))
+  expect pond.motors["b"].state == :running
+  expect round(edit pond, 3, 10).start == ["c"]
 }
