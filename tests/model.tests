@@ -2,8 +2,8 @@
 
 import random
 import ../aeration {
-  Aerator, Celsius, EarlyStart, Forecast, MetersPerSecond, MotorState, Oxygen, Plan, Pond, Reason,
-  Status,
+  Aerator, Celsius, EarlyStart, Forecast, MetersPerSecond, MgPerLiter, MotorState, Oxygen, Plan,
+  Pond, ProbeWatch, Reason, Status, Verdict,
 }
 import ./helpers { early_start, minute, thresholds, wall_minute }
 
@@ -22,6 +22,9 @@ data Round {
   oxygen: Hundredths?,
   weather: Weather?,
   is_night: Bool,
+
+  // The probe is serviced while this round's plan is open.
+  is_serviced: Bool,
 
   // A motor that changed behind the pond's back.
   surprise: (Count, MotorState)?,
@@ -46,11 +49,44 @@ fn ModelMotor.become(edit self, state: MotorState, now: Int) {
   if state != @state { self = ModelMotor { ..self, state, since: now } }
 }
 
+// The jump is in steps of 0.25 mg/L, and the band in hundredths. The stuck time is in steps of 5m.
+data ModelWatch { jump: Count, band: Int where 0 <= it <= 3, stuck: Count, grace: Minutes }
+
+// The model keeps every reading since the probe was last serviced.
+data Entry { oxygen: Int, at: Int, is_believed: Bool }
+
+fn verdict_on(reading: Int?, now: Int, log: [Entry], model_watch: ModelWatch?) -> Verdict {
+  oxygen = reading else return :missing
+  watch = model_watch else return :believed
+  last_two = log.filter(entry => entry.is_believed).last_items(2)
+  if not last_two.is_empty() and last_two.all(entry => oxygen > entry.oxygen + 25 * watch.jump) {
+    return :jumped
+  }
+
+  readings = log.map(entry => (entry.oxygen, entry.at)) + [(oxygen, now)]
+  var first = readings[0]
+  for next in readings {
+    if not (first.0 - watch.band <= next.0 <= first.0 + watch.band) { first = next }
+  }
+
+  if first.1 + 5 * watch.stuck <= now { :stuck } else { :believed }
+}
+
+fn stand_in(doubted: Int?, now: Int, log: [Entry], model_watch: ModelWatch?) -> Int? {
+  watch = try model_watch
+  last = try log.last_where(entry => entry.is_believed)
+  if last.at + watch.grace <= now { return none }
+  if doubted is some(oxygen) and oxygen < last.oxygen { oxygen } else { last.oxygen }
+}
+
+// The verdict on a round's reading, and the oxygen that its plan should be for.
+data Finding { verdict: Verdict, oxygen: Int? }
+
 data Demand { reason: Reason, count: Int, lookups: Int = 0 }
 
 // The thresholds are 2, 4 and 7 mg/L, and an early start is made below 6.
-fn called_for(round: Round, installed: Int, running: Int, early: Int) -> Demand {
-  oxygen = round.oxygen else return Demand { reason: :no_reading, count: installed }
+fn called_for(round: Round, finding: Finding, installed: Int, running: Int, early: Int) -> Demand {
+  oxygen = finding.oxygen else return Demand { reason: :no_reading, count: installed }
   if oxygen > 700 { return Demand { reason: :high_oxygen, count: 0 } }
   var count = 0
   for k in 0..installed {
@@ -87,14 +123,25 @@ fn next_in_turn(motors: [ModelMotor], count: Int, now: Int) -> List<Text> {
   chosen
 }
 
-fn check_plan(plan: Plan, motors: [ModelMotor], round: Round, now: Int, early: Int, lookups: Int) {
+fn check_plan(
+  plan: Plan,
+  motors: [ModelMotor],
+  round: Round,
+  finding: Finding,
+  now: Int,
+  early: Int,
+  lookups: Int,
+) {
   rested = motors.filter(m => m.state == :stopped and now >= m.since + m.rest).map(m => m.name)
   has_run = motors.filter(m => m.state == :running and now >= m.since + m.run).map(m => m.name)
   running = motors.count(m => m.state == :running)
-  demand = called_for(round, motors.size, running, early)
+  demand = called_for(round, finding, motors.size, running, early)
   missing = max(demand.count - running, 0)
-  is_high = round.oxygen is some(oxygen) and oxygen > 700
+  is_high = finding.verdict == :believed and round.oxygen is some(oxygen) and oxygen > 700
 
+  expect plan.verdict == finding.verdict
+  expect plan.probe_alarm == (finding.oxygen is none)
+  expect plan.critical_alarm == ((round.oxygen else 900) <= 200 or (finding.oxygen else 900) <= 200)
   expect plan.reason == demand.reason
   expect lookups == demand.lookups
   expect plan.start.all(name => rested.has(name))
@@ -121,15 +168,26 @@ fn forecast_for(round: Round, now: Int) -> Forecast? {
   }
 }
 
-fn compare(installed: Count, early_count: Count, rounds: [Round]) {
+fn real_watch(watch: ModelWatch?) -> ProbeWatch? {
+  ModelWatch { jump, band, stuck, grace } = try watch
+  ProbeWatch(MgPerLiter.units(25 * jump), MgPerLiter.units(band), stuck * 5m, grace * 1m)
+}
+
+fn compare(installed: Count, early_count: Count, watch: ModelWatch?, rounds: [Round]) {
   var motors =
     List.filled_by(installed, i => ModelMotor { name: names[i], run: 3 * i, rest: 8 - 2 * i })
   early = min(early_count, installed)
   aerators = motors.map(m => Aerator { name: m.name, min_run: m.run * 1m, min_rest: m.rest * 1m })
-  var pond = Pond("north", thresholds, EarlyStart { ..early_start, aerators: early }, aerators)
+  var pond = Pond(
+    "north",
+    thresholds,
+    EarlyStart { ..early_start, aerators: early },
+    aerators,
+    real_watch(watch),
+  )
   pond.report(Map.of(motors, m => (m.name, m.state)), minute(0))
 
-  var now = 0
+  var now = 0, log = List<Entry>()
   for round in rounds {
     now += round.wait
     if round.surprise is some((pick, state)) { motors[pick % installed].become(state, now) }
@@ -140,11 +198,25 @@ fn compare(installed: Count, early_count: Count, rounds: [Round]) {
       wall_clock: wall_minute(now),
     }
 
+    verdict = verdict_on(round.oxygen, now, log, watch)
+    is_believed = verdict == :believed
+    finding = Finding {
+      verdict,
+      oxygen: if is_believed { round.oxygen } else { stand_in(round.oxygen, now, log, watch) },
+    }
+
+    if round.oxygen is some(oxygen) { log.push(Entry { oxygen, at: now, is_believed }) }
+
     earlier_lookups = Lookups.note.calls.size
     plan = pond.plan(status, () => forecast_for(round, now))
-    check_plan(plan, motors, round, now, early, Lookups.note.calls.size - earlier_lookups)
+    check_plan(plan, motors, round, finding, now, early, Lookups.note.calls.size - earlier_lookups)
     for edit motor in motors {
       if plan.start.has(motor.name) { motor.last_turn = now }
+    }
+
+    if round.is_serviced {
+      pond.probe_serviced()
+      log.clear()
     }
 
     if round.switching is some(delay) {
@@ -167,7 +239,32 @@ fn compare(installed: Count, early_count: Count, rounds: [Round]) {
 }
 
 test "a pond agrees with the model" (installed: Count, early_count: Count, rounds: List<Round>) {
-  compare(installed, early_count, rounds)
+  compare(installed, early_count, none, rounds)
+}
+
+test "a watched pond agrees with the model" (
+  installed: Count,
+  early_count: Count,
+  watch: ModelWatch,
+  rounds: List<Round>,
+) {
+  compare(installed, early_count, watch, rounds)
+}
+
+fn random_round(edit rng: random.Rng, oxygen: Hundredths) -> Round {
+  Round {
+    wait: rng.below(13),
+    oxygen: if rng.below(20) == 0 { none } else { oxygen },
+    weather: Weather.all.get(rng.below(4)),
+    is_night: rng.below(4) > 0,
+    is_serviced: rng.below(20) == 0,
+    surprise: if rng.below(5) == 0 {
+      (1 + rng.below(5), MotorState.all[rng.below(3)])
+    } else {
+      none
+    },
+    switching: if rng.below(5) == 0 { none } else { rng.below(3) },
+  }
 }
 
 // Generated lists are short, and it takes many starts and stops for the turns to get mixed up.
@@ -177,18 +274,28 @@ test "a pond agrees with the model over a long run" (
   seed: u64,
 ) {
   var rng = random.new(seed)
-  rounds = List.filled_by(200, _ => Round {
-    wait: rng.below(13),
-    oxygen: if rng.below(20) == 0 { none } else { rng.below(901) },
-    weather: Weather.all.get(rng.below(4)),
-    is_night: rng.below(4) > 0,
-    surprise: if rng.below(5) == 0 {
-      (1 + rng.below(5), MotorState.all[rng.below(3)])
-    } else {
-      none
-    },
-    switching: if rng.below(5) == 0 { none } else { rng.below(3) },
+  rounds = List.filled_by(200, _ => {
+    oxygen = rng.below(901)
+    random_round(edit rng, oxygen)
   })
 
-  compare(installed, early_count, rounds)
+  compare(installed, early_count, none, rounds)
+}
+
+// These readings linger around multiples of 0.25, so that they often land on the edge of a band, a
+// jump or a threshold.
+test "a watched pond agrees with the model over a long run" (
+  installed: Count,
+  early_count: Count,
+  watch: ModelWatch,
+  seed: u64,
+) {
+  var rng = random.new(seed), level = 500
+  rounds = List.filled_by(200, _ => {
+    if rng.below(4) == 0 { level = 25 * (1 + rng.below(35)) }
+    oxygen = level - 2 + rng.below(5)
+    random_round(edit rng, oxygen)
+  })
+
+  compare(installed, early_count, watch, rounds)
 }
