@@ -59,6 +59,9 @@ pub unique type Pond {
   claim every pub method { @motors.keys() == old @motors.keys() }
   claim every pub method except [plan] { identical(@last_asked, old @last_asked) }
 
+  // A reading counts however its plan ends.
+  claim every pub method except [plan, probe_serviced] { @history == old @history }
+
 // What the control program has just read from a pond.
 pub data Status {
   oxygen: Oxygen?,  // This is none if the probe gave no reading that can be trusted.
@@ -144,6 +147,8 @@ pub fn Pond.new(
     every aerator in aerators { result.last_turn(aerator.name) is none }
   }
 
+  claim if succeeds { result.remembers_no_reading() }
+
   // Each motor is held to its own aerator's times.
   claim if succeeds {
     every aerator in aerators {
@@ -221,6 +226,9 @@ pub fn Pond.report(edit self, states: Map<Text, MotorState>, at: MonotonicTime) 
 // if a calm, warm night would call for more aerators than are running or the reading calls for.
 pub fn Pond.plan(edit self, status: Status, lookup: readonly fn() -> Forecast?) -> Plan
     fails ReportError {
+  // This is the believed reading or its stand-in, or none if there's neither.
+  spec planned_for = (old self).oxygen_for(status)
+
   claim succeeds == (old self).accepts(status.motors, status.at)
   claim if fails { identical(self, old self) }
 
@@ -256,9 +264,26 @@ pub fn Pond.plan(edit self, status: Status, lookup: readonly fn() -> Forecast?) 
     }
   }
 
-  // Only a reading above the high threshold stops a motor, and it stops all that may stop.
+  claim if succeeds { result.verdict == (old self).verdict_for(status) }
+  claim if succeeds and @watch is some(watch) {
+    @history.follows(old @history, watch, status.oxygen, status.at)
+  }
+
+  // No verdict can hide a critical reading.
+  claim if succeeds and status.oxygen is some(oxygen) and oxygen <= @thresholds.critical {
+    result.critical_alarm
+  }
+
+  claim if succeeds { result.probe_alarm == (planned_for is none) }
   claim if succeeds {
-    if status.oxygen is some(oxygen) and oxygen > @thresholds.high {
+    result.critical_alarm
+      == ((status.oxygen is some(reading) and reading <= @thresholds.critical)
+        or (planned_for is some(oxygen) and oxygen <= @thresholds.critical))
+  }
+
+  // Only a believed reading above the high threshold stops a motor, and it stops all that may stop.
+  claim if succeeds {
+    if result.verdict is :believed and status.oxygen is some(oxygen) and oxygen > @thresholds.high {
       result.start.is_empty() and every name, motor in @motors {
         if motor.has_run(status.at) { result.stop.has(name) }
       }
@@ -268,7 +293,7 @@ pub fn Pond.plan(edit self, status: Status, lookup: readonly fn() -> Forecast?) 
   }
 
   // Between the thresholds, only the forecast of a calm, warm night starts a motor.
-  claim if succeeds and status.oxygen is some(oxygen) and oxygen >= @thresholds.low {
+  claim if succeeds and planned_for is some(oxygen) and oxygen >= @thresholds.low {
     result.start.is_empty() or result.reason is :calm_warm_night
   }
 
@@ -281,13 +306,13 @@ pub fn Pond.plan(edit self, status: Status, lookup: readonly fn() -> Forecast?) 
     }
   }
 
-  // Any other reason is the reading's own.
+  // Any other reason is that of the reading or its stand-in.
   claim if succeeds and result.reason is not :calm_warm_night {
-    result.reason == @reason_for(status.oxygen)
+    result.reason == @reason_for(planned_for)
   }
 
   // The forecast is asked for just when it could add to what's running and what the reading needs.
-  claim if succeeds and status.oxygen is some(oxygen) {
+  claim if succeeds and planned_for is some(oxygen) {
     ask.calls.size == Int(
       oxygen < @early_start.below
         and @thresholds.aerators_for(oxygen, @motors.size) < @early_start.aerators
@@ -295,11 +320,11 @@ pub fn Pond.plan(edit self, status: Status, lookup: readonly fn() -> Forecast?) 
     )
   }
 
-  claim if fails or status.oxygen is none { ask never called }
+  claim if fails or planned_for is none { ask never called }
 
   // A plan starts as many as it takes to reach what's called for, and no more. It falls short of
   // that only if it starts every motor that may start.
-  claim if succeeds and status.oxygen is some(oxygen) {
+  claim if succeeds and planned_for is some(oxygen) {
     if result.reason is :calm_warm_night {
       result.start.size + result.shortfall == @early_start.aerators - @running_count()
     } else {
@@ -308,23 +333,21 @@ pub fn Pond.plan(edit self, status: Status, lookup: readonly fn() -> Forecast?) 
     }
   }
 
-  claim if succeeds and status.oxygen is none {
+  claim if succeeds and planned_for is none {
     result.start.size + result.shortfall == @motors.size - @running_count()
   }
 
   claim if succeeds and result.shortfall > 0 { @starts_all_it_may(result) }
 
   // A pond that's low on oxygen is never left without air while it has a motor that may start.
-  claim if succeeds and status.oxygen is some(oxygen) and oxygen < @thresholds.low {
+  claim if succeeds and planned_for is some(oxygen) and oxygen < @thresholds.low {
     not result.start.is_empty()
       or (any _, motor in @motors { motor.state is :running })
       or every _, motor in @motors { not motor.has_rested(status.at) }
   }
 
   // If oxygen is critical or unknown, no motor that may start is left idle.
-  claim if succeeds and (status.oxygen else 0) <= @thresholds.critical {
-    @starts_all_it_may(result)
-  }
+  claim if succeeds and (planned_for else 0) <= @thresholds.critical { @starts_all_it_may(result) }
 
   // No rested aerator is passed over for one whose turn comes later.
   claim if succeeds {
@@ -398,7 +421,8 @@ pub fn Pond.cancel(edit self, take plan: Plan) {
 // Says that the probe has been serviced, so that its next reading is believed, whatever it is. This
 // may be called at any time, even while a plan is open.
 pub fn Pond.probe_serviced(edit self) {
-  claim identical(self, Pond { ..old self, history: History {} })
+  claim @remembers_no_reading()
+  claim identical(self, Pond { ..old self, history: @history })
 
   @history = History {}
 }
@@ -524,6 +548,26 @@ pub spec fn Pond.accepts(self, states: Map<Text, MotorState>, at: MonotonicTime)
   not @has_open_plan
     and at >= @reported_at
     and every name: Text { states.has(name) == @motors.has(name) }
+}
+
+pub spec fn Pond.verdict_for(self, status: Status) -> Verdict {
+  if @watch is some(watch) { return @history.verdict_for(watch, status.oxygen, status.at) }
+  if status.oxygen is none { :missing } else { :believed }
+}
+
+// The oxygen that a plan for this status would go by.
+pub spec fn Pond.oxygen_for(self, status: Status) -> Oxygen? {
+  watch = @watch else return status.oxygen
+  if @verdict_for(status) is :believed { return status.oxygen }
+  @history.stand_in_for(watch, status.oxygen, status.at)
+}
+
+pub spec fn Pond.last_believed_at(self) -> MonotonicTime? { @history.last_believed?.at }
+
+pub spec fn Pond.remembers_no_reading(self) -> Bool {
+  @history.last_believed is none
+    and @history.believed_before is none
+    and @history.stretch_start is none
 }
 
 pub spec fn Pond.reason_for(self, reading: Oxygen?) -> Reason {

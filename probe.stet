@@ -13,6 +13,7 @@ pub type ProbeWatch {
   // How long a believed reading can stand in for later ones that aren't believed.
   pub readonly grace: Duration,
 }
+  claim @jump > 0 and @band >= 0 and @stuck_time > 0s and @grace >= 0s
 
 // These aren't cases of SetupError, since a program that matches on all of those would no longer
 // compile.
@@ -71,6 +72,16 @@ internal fn ProbeWatch.judge(
   reading: Oxygen?,
   at: MonotonicTime,
 ) -> Judgment {
+  claim result.verdict == (old history).verdict_for(self, reading, at)
+  claim result.oxygen
+    == if result.verdict is :believed {
+      reading
+    } else {
+      (old history).stand_in_for(self, reading, at)
+    }
+
+  claim history.follows(old history, self, reading, at)
+
   verdict = @record(edit history, reading, at)
   oxygen = if verdict is :believed { reading } else { @stand_in(history, reading, at) }
   Judgment { verdict, oxygen }
@@ -109,4 +120,60 @@ fn ProbeWatch.stand_in(self, history: History, doubted: Oxygen?, at: MonotonicTi
   last = try history.last_believed
   if at - last.at >= @grace { return none }
   min(last.oxygen, doubted else last.oxygen)
+}
+
+// Claims use the definitions below in place of the code above, so that a slip in that is caught.
+
+internal spec fn History.verdict_for(
+  self,
+  watch: ProbeWatch,
+  reading: Oxygen?,
+  at: MonotonicTime,
+) -> Verdict {
+  oxygen = reading else return :missing
+  if @last_believed is some(last)
+      and oxygen.units > last.oxygen.units + watch.jump.units
+      and (if @believed_before is some(before) {
+        oxygen.units > before.units + watch.jump.units
+      } else {
+        true
+      }) {
+    return :jumped
+  }
+
+  began = if @stretch_start is some(first) and first.is_near(oxygen, watch) { first.at } else { at }
+  if at - began >= watch.stuck_time { :stuck } else { :believed }
+}
+
+internal spec fn History.stand_in_for(
+  self,
+  watch: ProbeWatch,
+  reading: Oxygen?,
+  at: MonotonicTime,
+) -> Oxygen? {
+  last = @last_believed else return none
+  if not (at - last.at < watch.grace) { return none }
+  if reading is some(doubted) and doubted < last.oxygen { doubted } else { last.oxygen }
+}
+
+// Any reading outside the band begins a stretch, and only a believed one joins the last two.
+internal spec fn History.follows(
+  self,
+  before: History,
+  watch: ProbeWatch,
+  reading: Oxygen?,
+  at: MonotonicTime,
+) -> Bool {
+  oxygen = reading else return self == before
+  continues = before.stretch_start is some(first) and first.is_near(oxygen, watch)
+  @stretch_start == (if continues { before.stretch_start } else { Reading { oxygen, at } })
+    and if before.verdict_for(watch, reading, at) is :believed {
+      @last_believed == Reading { oxygen, at } and @believed_before == before.last_believed?.oxygen
+    } else {
+      @last_believed == before.last_believed and @believed_before == before.believed_before
+    }
+}
+
+spec fn Reading.is_near(self, oxygen: Oxygen, watch: ProbeWatch) -> Bool {
+  @oxygen.units - watch.band.units <= oxygen.units <= @oxygen.units + watch.band.units
 }

@@ -6,7 +6,10 @@ import ./aeration {
 }
 import ./oxygen { less_oxygen_never_gets_less_air }
 
-pub type Step = report(Map<Text, MotorState>, MonotonicTime) | plan(Status, Forecast?, Ending)
+pub type Step =
+  | report(Map<Text, MotorState>, MonotonicTime)
+  | plan(Status, Forecast?, Ending)
+  | service
 
 pub type Ending = confirm(MonotonicTime) | cancel
 
@@ -40,6 +43,7 @@ pub fn motor_is_protected(edit pond: Pond, watched: Aerator, steps: [Step]) -> B
         pond.report(states, at) catch _ { continue }
         log.write(states[name], at)
       }
+      :service => pond.probe_serviced()
       :plan(status, forecast, ending) => {
         plan = pond.plan(status, () => forecast) catch _ { continue }
         log.write(status.motors[name], status.at)
@@ -75,9 +79,11 @@ pub port Weather {
 // The claims on `plan` can only see the calls of its own helper. These see the caller's lookup, so
 // they also catch a call that goes around the helper, and an answer that's changed on the way.
 pub fn plan_by_weather(edit pond: Pond, status: Status) -> Plan fails ReportError {
+  spec planned_for = (old pond).oxygen_for(status)
+
   claim Weather.tonight.calls.size <= 1
-  claim if fails or status.oxygen is none { Weather.tonight never called }
-  claim if succeeds and status.oxygen is some(oxygen) {
+  claim if fails or planned_for is none { Weather.tonight never called }
+  claim if succeeds and planned_for is some(oxygen) {
     (Weather.tonight called)
       == (oxygen < pond.early_start.below
         and pond.thresholds.aerators_for(oxygen, pond.motors.size) < pond.early_start.aerators
@@ -99,7 +105,9 @@ pub fn plan_by_weather(edit pond: Pond, status: Status) -> Plan fails ReportErro
 
 // How many aerators a pond has running or asks for, given this status and forecast.
 fn air_called_for(edit pond: Pond, status: Status, forecast: Forecast?) -> Int fails ReportError {
-  claim if succeeds and status.oxygen is some(oxygen) {
+  spec planned_for = (old pond).oxygen_for(status)
+
+  claim if succeeds and planned_for is some(oxygen) {
     result == max(
       max(pond.running_count(), pond.thresholds.aerators_for(oxygen, pond.motors.size)),
       if oxygen < pond.early_start.below
@@ -112,7 +120,7 @@ fn air_called_for(edit pond: Pond, status: Status, forecast: Forecast?) -> Int f
     )
   }
 
-  claim if succeeds and status.oxygen is none { result == pond.motors.size }
+  claim if succeeds and planned_for is none { result == pond.motors.size }
   claim if succeeds {
     is_recorded(old pond.motors, pond.motors, status.motors, status.at)
   }
@@ -126,10 +134,11 @@ fn air_called_for(edit pond: Pond, status: Status, forecast: Forecast?) -> Int f
   total
 }
 
-// A calm, warm night gets its aerators at any reading under the early level, whatever came before.
+// A calm, warm night gets its aerators at any reading or stand-in under the early level, whatever
+// came before.
 pub fn calm_night_gets_its_air(edit pond: Pond, status: Status, tonight: Forecast) -> Bool
     fails ReportError {
-  require (status.oxygen else 0) < pond.early_start.below
+  proved require (pond.oxygen_for(status) else 0) < pond.early_start.below
   require tonight.dusk <= status.wall_clock < tonight.dawn
   require tonight.wind <= pond.early_start.max_wind
   require tonight.temperature >= pond.early_start.min_temperature
@@ -139,25 +148,27 @@ pub fn calm_night_gets_its_air(edit pond: Pond, status: Status, tonight: Forecas
   air_called_for(edit pond, status, tonight) >= pond.early_start.aerators
 }
 
-// Whatever the forecast, a pond never calls for less air than it would at a higher reading.
+// Whatever the forecast, a pond never calls for less air than it would with more oxygen to go by.
+// Without a watch, that's the reading itself.
 pub fn lower_reading_gets_no_less_air(
   edit pond: Pond,
   status: Status,
-  lower: Oxygen,
+  other_reading: Oxygen?,
   forecast: Forecast?,
-) -> Bool fails ReportError {
-  require status.oxygen is some(higher) and lower <= higher
-
+) -> ProofOnly<Bool> fails ReportError {
   claim if succeeds { result }
 
+  other = Status { ..status, oxygen: other_reading }
+  spec higher = pond.oxygen_for(status) else 0
   at_higher = air_called_for(edit pond, status, forecast)
   spec motors = pond.motors
-  at_lower = air_called_for(edit pond, Status { ..status, oxygen: lower }, forecast)
+  spec lower = pond.oxygen_for(other) else 0
+  at_lower = air_called_for(edit pond, other, forecast)
 
   // Both plans were made from the same report, so they began with the same motors running.
   prove pond.motors.keys() == motors.keys()
   prove every name, motor in motors { pond.motors.get(name) == motor }
   prove pond.motors.values() == motors.values()
-  proof less_oxygen_never_gets_less_air(pond.thresholds, lower, status.oxygen else 0, motors.size)
-  at_lower >= at_higher
+  proof less_oxygen_never_gets_less_air(pond.thresholds, min(lower, higher), higher, motors.size)
+  proof_only(if lower <= higher { at_lower >= at_higher })
 }
