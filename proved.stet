@@ -2,7 +2,8 @@
 // can't import it.
 
 import ./aeration {
-  Aerator, Forecast, Motor, MotorState, Oxygen, Plan, Pond, ReportError, Status, is_recorded,
+  Aerator, Forecast, Motor, MotorState, Oxygen, Plan, Pond, ProbeWatch, ReportError, Status,
+  is_recorded,
 }
 import ./oxygen { less_oxygen_never_gets_less_air }
 
@@ -171,4 +172,75 @@ pub fn lower_reading_gets_no_less_air(
   prove pond.motors.values() == motors.values()
   proof less_oxygen_never_gets_less_air(pond.thresholds, min(lower, higher), higher, motors.size)
   proof_only(if lower <= higher { at_lower >= at_higher })
+}
+
+// A reading never gets less air for being doubted. Servicing the probe has the same reading
+// believed, which shows what it would have got.
+pub fn doubted_reading_gets_no_less_air(
+  edit pond: Pond,
+  status: Status,
+  forecast: Forecast?,
+) -> ProofOnly<Bool> fails ReportError {
+  require status.oxygen is not none
+
+  claim if succeeds { result }
+
+  spec planned_for = pond.oxygen_for(status) else 0
+  as_judged = air_called_for(edit pond, status, forecast)
+  spec motors = pond.motors
+  pond.probe_serviced()
+  spec verdict = pond.verdict_for(status)
+  as_believed = air_called_for(edit pond, status, forecast)
+
+  // Both plans were made from the same report, so they began with the same motors running.
+  prove pond.motors.keys() == motors.keys()
+  prove every name, motor in motors { pond.motors.get(name) == motor }
+  prove pond.motors.values() == motors.values()
+  proof less_oxygen_never_gets_less_air(
+    pond.thresholds,
+    planned_for,
+    status.oxygen else 0,
+    motors.size,
+  )
+  proof_only(verdict is :believed and as_judged >= as_believed)
+}
+
+// Runs a watched pond through any steps, while the caller notes when a plan last said that its
+// reading was believed. No other plan stops a motor, and once the grace time is over, each of them
+// raises the probe alarm and starts every motor that may start.
+pub fn bad_probe_is_never_trusted(edit pond: Pond, watch: ProbeWatch, steps: [Step]) -> Bool {
+  // This is how `Pond.new` leaves it.
+  proved require pond.watch == watch and pond.remembers_no_reading()
+
+  claim result
+
+  var believed_at: MonotonicTime? = none
+  for step in steps {
+    invariant pond.watch == watch and pond.last_believed_at() == believed_at
+
+    match step {
+      :report(states, at) => pond.report(states, at) catch _ { continue }
+      :service => {
+        pond.probe_serviced()
+        believed_at = none
+      }
+      :plan(status, forecast, ending) => {
+        plan = pond.plan(status, () => forecast) catch _ { continue }
+        is_believed = plan.verdict is :believed
+        in_grace = believed_at is some(at) and status.at - at < watch.grace
+        starts_all =
+          pond.motors.all((name, motor) => plan.start.has(name) or not motor.may_start(status.at))
+        is_safe = plan.stop.is_empty() and (in_grace or (plan.probe_alarm and starts_all))
+
+        match ending {
+          :confirm(at) => pond.confirm(take plan, at)
+          :cancel => pond.cancel(take plan)
+        }
+
+        if is_believed { believed_at = status.at } else if not is_safe { return false }
+      }
+    }
+  }
+
+  true
 }
