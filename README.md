@@ -54,7 +54,7 @@ fn read_probe() -> Oxygen? { Oxygen.of(try MgPerLiter.from_float(3.5, :half_even
 fn fetch_forecast() -> Forecast? { none }
 ```
 
-[demo/main.stet](demo/main.stet) takes two ponds through a still night, with a jammed motor. Build it with `stet build demo/main.stet -o tmp/demo`, and run `tmp/demo`.
+[demo/main.stet](demo/main.stet) takes three ponds through a still night, with a jammed motor, a frozen probe and both alarms. Build it with `stet build demo/main.stet -o tmp/demo`, and run `tmp/demo`.
 
 | Call | What it does |
 |-|-|

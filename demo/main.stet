@@ -1,8 +1,9 @@
-// A control program that takes two ponds through a calm, warm night. The ponds are simulated, so
+// A control program that takes three ponds through a calm, warm night. The ponds are simulated, so
 // replace `Site` with your own probes and relays.
 
 import aeration {
-  Aerator, EarlyStart, Forecast, MgPerLiter, MotorState, Oxygen, Pond, Status, Thresholds,
+  Aerator, EarlyStart, Forecast, MgPerLiter, MotorState, Oxygen, Plan, Pond, ProbeWatch, Status,
+  Thresholds,
 }
 import time
 
@@ -13,6 +14,9 @@ type Site {
   uptake: MgPerLiter,  // What the fish and algae use in five minutes of darkness.
   motors: Map<Text, MotorState>,
   jammed: Text? = none,
+  frozen_at: MgPerLiter? = none,  // What the probe reads, if it has frozen.
+  probe_light: Bool = false,
+  critical_light: Bool = false,
 }
 
 type Jammed { aerator: Text }
@@ -24,6 +28,32 @@ fn Site.switch(edit self, aerator: Str, state: MotorState) {
   }
 
   @motors[aerator] = state
+}
+
+// A plan raises an alarm for as long as its cause lasts, so this prints only the changes.
+fn Site.show_alarms(edit self, plan: Plan, label: Str) {
+  if plan.probe_alarm != @probe_light {
+    news = if plan.probe_alarm {
+      "ALARM, the reading is {plan.verdict.name}"
+    } else {
+      "the probe alarm is over"
+    }
+
+    Console.print("{label}: {news}")
+  }
+
+  if plan.critical_alarm != @critical_light {
+    news = if plan.critical_alarm {
+      "ALARM, oxygen is critical"
+    } else {
+      "the critical alarm is over"
+    }
+
+    Console.print("{label}: {news}")
+  }
+
+  @probe_light = plan.probe_alarm
+  @critical_light = plan.critical_alarm
 }
 
 fn Site.pass_five_minutes(edit self, is_dark: Bool) {
@@ -41,9 +71,13 @@ fn control(
   wall_clock: Moment,
   tonight: Forecast,
 ) {
-  status = Status { oxygen: Oxygen.of(site.oxygen), motors: site.motors, at, wall_clock }
+  reading = site.frozen_at else site.oxygen
+  status = Status { oxygen: Oxygen.of(reading), motors: site.motors, at, wall_clock }
   plan = pond.plan(status, () => tonight)
-  label = "{time.time_of_day(wall_clock)} {pond.name} {site.oxygen} mg/L"
+  label = "{time.time_of_day(wall_clock)} {pond.name} {reading} mg/L"
+
+  // The alarms hold even if the plan has to be cancelled.
+  site.show_alarms(plan, label)
 
   {
     for name in plan.start { site.switch(name, :running) }
@@ -73,6 +107,7 @@ fn control(
 fn main() {
   thresholds = Thresholds { critical: 2, low: 4, high: 7 }
   early_start = EarlyStart { max_wind: 2, min_temperature: 24, aerators: 1, below: 6 }
+  watch = ProbeWatch(jump: 1, band: 0.02, stuck_time: 60m, grace: 15m)
   aerators =
     ["paddle 1", "paddle 2", "paddle 3"].map(name => Aerator { name, min_run: 20m, min_rest: 10m })
   all_stopped = Map.of(aerators, aerator => (aerator.name, MotorState.stopped))
@@ -80,9 +115,10 @@ fn main() {
   var sites: List<Site> = [
     Site { name: "north", oxygen: 8, uptake: 0.08, motors: all_stopped },
     Site { name: "south", oxygen: 7, uptake: 0.05, motors: all_stopped, jammed: "paddle 1" },
+    Site { name: "east", oxygen: 6.5, uptake: 0.12, motors: all_stopped, frozen_at: 6.5 },
   ]
 
-  var ponds = sites.map(site => Pond(site.name, thresholds, early_start, aerators))
+  var ponds = sites.map(site => Pond(site.name, thresholds, early_start, aerators, watch))
 
   dusk = Moment.epoch() + 20h
   tonight = Forecast { dusk, dawn: dusk + 10h, wind: 0.5, temperature: 27 }
@@ -90,6 +126,12 @@ fn main() {
   for round in 0..14 * 12 {
     elapsed = round * 5m
     for i, edit site in sites {
+      if elapsed == 3h and site.frozen_at is not none {
+        Console.print("{time.time_of_day(dusk + elapsed)} {site.name}: the probe is serviced")
+        site.frozen_at = none
+        ponds[i].probe_serviced()
+      }
+
       control(edit ponds[i], edit site, began + elapsed, dusk + elapsed, tonight)
       site.pass_five_minutes(is_dark: dusk + elapsed < tonight.dawn)
     }
