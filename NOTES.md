@@ -23,10 +23,3 @@ In rules 3 to 5, a pond's oxygen is its believed reading, or the stand-in for on
 - Aerators that have started stay on until a believed reading is above the high threshold, even after dawn or once a failed probe is back.
 - A pond needs at least one aerator, distinct names for them, `critical < low < below <= high`, and an early start of between one and all of its aerators.
 - Nothing is saved. A control program that restarts makes new ponds, which know nothing of earlier readings.
-- A pond may be given a probe watch at setup. Its jump and stuck time have to be above zero, and its band and grace time can't be negative.
-- A plan's verdict on its reading is the first that fits: missing; jumped, if it's more than the jump above each of the last two believed readings (or the only one); stuck, if its stretch began at least the stuck time ago; or believed. Without a watch, it's only missing or believed.
-- A stretch lasts while readings stay within the band of its first, ends included. Jumped readings count in it, and missing ones are skipped.
-- While the last believed reading is younger than the grace time, it stands in for one that isn't believed, or the doubted reading does if that's lower. The plan is the stand-in's, but stops nothing. With no stand-in, it's the plan for no reading, which calls for every aerator.
-- The probe alarm is raised by the plan for no reading. The critical alarm is raised when the reading or its stand-in is at or below critical.
-- Readings are timed by the motors' clock. One counts even if its plan is cancelled, but not if the request is refused.
-- Servicing the probe makes the pond forget its believed readings and its stretch, and changes nothing else, not even an open plan.

@@ -7,7 +7,8 @@ Add it to your program with `stet add PATH/TO/THIS/FOLDER farm/aeration`. Keep o
 
 ```stet
 import farm/aeration {
-  Aerator, EarlyStart, Forecast, MgPerLiter, MotorState, Oxygen, Pond, Status, Thresholds,
+  Aerator, EarlyStart, Forecast, MgPerLiter, MotorState, Oxygen, Pond, ProbeWatch, Status,
+  Thresholds,
 }
 import tasks
 
@@ -20,10 +21,14 @@ fn main() {
       Aerator { name: "paddle", min_run: 20m, min_rest: 10m },
       Aerator { name: "jet", min_run: 5m, min_rest: 5m },
     ],
+    ProbeWatch(jump: 1, band: 0.02, stuck_time: 60m, grace: 15m),  // Optional, in mg/L.
   )
 
   var forecast: Forecast? = none
   loop {
+    // Ask before you read the probe, since the next reading is then believed, whatever it is.
+    if probe_was_serviced() { pond.probe_serviced() }
+
     // Read the clock after the motors, so that no rest or run is counted from before it began.
     motors = read_motors()
     status = Status { oxygen: read_probe(), motors, at: Clock.monotonic(), wall_clock: Clock.now() }
@@ -33,6 +38,8 @@ fn main() {
     for name in plan.start { Console.print("start {name}") }
     for name in plan.stop { Console.print("stop {name}") }
     if plan.shortfall > 0 { Console.print("alarm: short of {plan.shortfall}") }
+    if plan.probe_alarm { Console.print("alarm: the probe's reading is {plan.verdict.name}") }
+    if plan.critical_alarm { Console.print("alarm: oxygen is critical") }
 
     // allow(slow-guard): checking a plan only goes through the names of its own motors.
     pond.confirm(take plan, Clock.monotonic())
@@ -50,6 +57,9 @@ fn read_motors() -> Map<Text, MotorState> {
 
 fn read_probe() -> Oxygen? { Oxygen.of(try MgPerLiter.from_float(3.5, :half_even)) }
 
+// Return true once, when someone has checked the probe and put it back in the water.
+fn probe_was_serviced() -> Bool { false }
+
 // Ask your weather service here, with a time limit, and return none if it doesn't answer.
 fn fetch_forecast() -> Forecast? { none }
 ```
@@ -58,50 +68,87 @@ fn fetch_forecast() -> Forecast? { none }
 
 | Call | What it does |
 |-|-|
-| `pond.plan(status, lookup)` | Records the motors' states, and returns a `Plan` with `start`, `stop`, a `reason` and a `shortfall`. Raise an alarm on a shortfall, since the pond needs that many more aerators than can start. |
+| `pond.plan(status, lookup)` | Records the motors' states, and returns a `Plan` with `start`, `stop`, a `reason`, a `shortfall`, a `verdict` on the reading, a `probe_alarm` and a `critical_alarm`. Raise an alarm on a shortfall too, since the pond needs that many more aerators than can start. |
 | `pond.confirm(take plan, at)` | Records that the whole plan was carried out. Read the clock after the last switch. |
 | `pond.cancel(take plan)` | Drops the plan. If you carried out part of it, call `report` next, before you undo any of it. A run that's never reported earns the motor no rest. |
 | `pond.report(motors, at)` | Records the motors' states without making a plan. |
+| `pond.probe_serviced()` | Forgets the believed readings and the stretch, and changes nothing else. Call it at any time, even while a plan is open. |
 
 Report every motor as `:running`, `:stopped` or `:unavailable`. The last is for one that has tripped, is locked out or can't be reached, and another aerator then stands in for it. It begins a full rest or run when it's back. `Oxygen.of(x)` turns an `MgPerLiter` into a reading, or into none if it's outside 0 to 100 mg/L.
 
+**A link that keeps dropping keeps its motors from starting.** If it drops more often than their minimum rest, they never start, even at critical oxygen, and each plan that needs them shows a shortfall.
+
 ## What it decides
+Oxygen here is the believed reading, or the stand-in for one that isn't believed (see "Watching the probe").
+
 | Oxygen | The plan |
 |-|-|
-| Above `high` | Stops every motor, on any night. |
+| Above `high` | Stops every motor, on any night. A stand-in stops nothing. |
 | From `low` to `high` | Stops nothing. Only the forecast rule starts anything. |
 | Below `low` | Calls for one aerator, and for more at even steps down to `critical`. |
 | At or below `critical`, or no reading | Calls for every aerator. |
 
 **The forecast rule.** From the forecast's dusk until its dawn, if the wind is at most `max_wind` and the temperature is at least `min_temperature`, a reading under `below` calls for `aerators` motors. Your lookup is asked only if that's more than are running, and more than the reading calls for. So it's never asked at or below `critical`.
 
+**Leave a gap between `below` and `high`.** They may be equal, but on such a night readings of 6.99 and 7.01 around a `high` of 7 then switch motors as often as their minimum times allow.
+
 **The lookup** may read a variable, a file or a `readonly` port. It can't make an HTTP call, even a GET, since that could switch a relay. Keep it quick, because the plan waits for it.
 
 In every case, a motor waits out its minimum rest or run.
 
+## Watching the probe
+Without a `ProbeWatch`, every reading is believed, and nothing stands in for a missing one. A watch's `jump` and `stuck_time` have to be above zero, and its `band` and `grace` can't be negative, or it fails with a `WatchError`. A plan's `verdict` is the first of these that fits:
+
+| Verdict | The reading |
+|-|-|
+| `:missing` | There's none. |
+| `:jumped` | It's more than `jump` above each of the last two believed readings, however old, or above the only one. With none, nothing has jumped. |
+| `:stuck` | Its stretch began at least `stuck_time` ago. A stretch lasts while readings stay within `band` of its first, ends included. Jumped readings count in it, and missing ones are skipped. |
+| `:believed` | Any other. |
+
+**A reading that isn't believed stops nothing.** While the last believed reading is younger than `grace`, it stands in, or the doubted reading does if that's lower. The plan is the one that the stand-in would get, with its reason and forecast. Otherwise it's the plan for no reading, so a doubted 5.0 may start every aerator.
+
+Readings are timed by `status.at`. One counts even if its plan is cancelled, but not if the request is refused.
+
+**Alarms,** on any pond. `probe_alarm` is raised when the plan is the one for no reading. `critical_alarm` is raised when the reading, believed or not, or its stand-in is at or below `critical`.
+
+**The watch's limits:**
+- A truly steady pond looks stuck.
+- A real rise during a gap in readings may look jumped until the probe is serviced. So may the true readings after two stray lows in a row.
+- Slow drift goes unnoticed.
+- A sharp fall looks like one stray low until a second reading is believed. So the reading right after it is believed up to `jump` above the old level, and may stop motors.
+- The first reading after a service, or after your program restarts, is believed, even if the probe is still out of the water.
+
 ## What's proved
-- No motor is started before its minimum rest is over, or stopped before its minimum run is, by the times that you report. That holds over any run of reports, plans, confirmations and cancellations, and so does this: the record of each motor is what you last reported or confirmed.
+- No motor is started before its minimum rest is over, or stopped before its minimum run is, by the times that you report. That holds over any run of reports, plans, confirmations, cancellations and services of the probe, and so does this: the record of each motor is what you last reported or confirmed.
 - A pond never takes a plan for other switches in place of its own, even from a pond with the same name.
-- Only a reading above `high` stops a motor. It stops all that have had their run, and starts none.
-- Between the thresholds, a motor starts only if your lookup returned a calm, warm night that's now under way.
-- Below `low`, a pond that has a rested motor is never left with nothing running or starting. At `critical`, or with no reading, every rested motor is started.
+- Only a believed reading above `high` stops a motor. It stops all that have had their run, and starts none.
+- A reading that isn't believed never leaves fewer aerators running or called for than it would if believed.
+- Over any run, once a watched pond has gone its grace time without a believed reading, or has none, every plan on an unbelieved reading starts every rested motor and raises the probe alarm.
+- A reading at or below `critical` always raises the critical alarm.
+- Each plan's verdict, stand-in and alarms are just as "Watching the probe" says. Only a plan or a service changes what a pond remembers of its readings. A service forgets them all, and changes nothing else.
+- `ProbeWatch` accepts just the settings given above, and it and the pond keep them as you gave them.
 - A plan starts just enough motors to reach the number that's called for, or else every rested one, with the rest as its shortfall. That number rises at even steps from `low` to `critical`.
-- Whatever the forecast, a lower reading never leaves fewer aerators running or called for. On a calm, warm night, that's at least the early start's number at any reading under `below`.
-- A plan's `reason` is `:calm_warm_night` just when the forecast rule applied. Otherwise it says where the reading lies, or that there was none.
 - Aerators take turns. No rested one is passed over for one that was asked to start more recently, and ties go in the order of setup.
-- Your lookup is asked at most once for each plan, and just when the forecast rule above says. It isn't asked with no reading, or for a request that's refused.
 - `Pond` accepts your settings exactly when `critical < low < below <= high`, the aerators' names are distinct, and an early start is of between one and all of them. It keeps those settings as you gave them.
 - A report or a request for a plan is refused exactly when a plan is still open, its time is earlier than the last one, or it doesn't name just the pond's motors. It then changes nothing. The error from `report` names a fault that's really there.
 - The package's own code doesn't panic, apart from the checks at run time below.
 
-**Where the proofs stop.** The claims about plans are proved for a lookup that returns an answer or reads one from a port, whatever that answer is. They don't cover one that panics or never returns. Nor can they tell whether your reports and times are true, or whether you switched what you confirmed.
+In these, a reading is the believed one or its stand-in, and "no reading" means that there's neither:
+- Between the thresholds, a motor starts only if your lookup returned a calm, warm night that's now under way.
+- Below `low`, a pond that has a rested motor is never left with nothing running or starting. At `critical`, or with no reading, every rested motor is started.
+- Whatever the forecast, a lower reading never leaves fewer aerators running or called for. On a calm, warm night, that's at least the early start's number at any reading under `below`.
+- A plan's `reason` is `:calm_warm_night` just when the forecast rule applied. Otherwise it says where the reading lies, or that there was none.
+- Your lookup is asked at most once for each plan, and just when the forecast rule above says. It isn't asked with no reading, or for a request that's refused.
 
-**The compiler refuses** a program that drops, copies, forges or edits a plan, ends one twice, copies a pond or edits its fields, or passes a lookup that switches or saves something. [test/misuse.sh](test/misuse.sh) tries each of those. A lookup can still print and log, so don't switch motors by printing from one.
+**Where the proofs stop.** The claims about plans are proved for a lookup that returns an answer or reads one from a port, whatever that answer is. They don't cover one that panics or never returns. Nor can they tell whether your reports and times are true, whether a believed reading is, or whether you switched what you confirmed.
+
+**The compiler refuses** a program that drops, copies, forges or edits a plan, ends one twice, copies a pond or edits its fields, builds a watch without its checks, or passes a lookup that switches or saves something. [test/misuse.sh](test/misuse.sh) tries each of those. A lookup can still print and log, so don't switch motors by printing from one.
 
 **Checked at run time,** with a panic: a plan goes back to a pond that's waiting for one with its name, time and switches, it isn't confirmed at a time before it was made, and no minimum time is negative. Tests set off each of those checks.
 
 **Not checked:** that each real pond has just one `Pond`, with a name of its own. Two `Pond`s for one real pond would each allow switches that the other didn't know of. Two that share a name can't tell their plans apart if those have the same time and switches.
 
-**Only tested:** which error `Pond` or `plan` gives when it refuses, and which numbers `Oxygen.of` accepts. The tests also compare a pond with a plain model, over generated runs, and [test/readme.sh](test/readme.sh) runs the example above.
+**Only tested:** which error `Pond`, `ProbeWatch` or `plan` gives when it refuses, and which numbers `Oxygen.of` accepts. The tests also compare ponds, with and without a watch, with a plain model, over generated runs, and [test/readme.sh](test/readme.sh) runs the example above.
 
 To check all of this, run `stet prove --thorough` and then `stet test --thorough --scripts`.

@@ -13,12 +13,14 @@ import system { FakeLog, FakeStdout }
 import tasks
 
 // Time is simulated here.
-fn starts_within(time: Duration) -> List<Text> {
+fn printed_within(time: Duration, prefix: Str) -> List<Text> {
   var stdout = FakeStdout.new()
   _ = tasks.within(time, () => with Console = edit stdout, Log = FakeLog.new() { main() })
   output = stdout.out.utf8_lossy()
-  output.lines().filter_map(line => line.strip_prefix("start ").map(name => copy name))
+  output.lines().filter_map(line => line.strip_prefix(prefix).map(rest => copy rest))
 }
+
+fn starts_within(time: Duration) -> List<Text> { printed_within(time, "start ") }
 
 // The program may have been restarted just after it stopped a motor. The shortest rest is 5m.
 test "the example starts no motor until it has seen it rest" {
@@ -27,6 +29,12 @@ test "the example starts no motor until it has seen it rest" {
 
 test "the example starts a motor once it has rested" {
   expect starts_within(6m).size == 1
+}
+
+// Its probe always reads 3.5, which is last believed at 55m, and stands in for 15m more.
+test "the example raises the alarm for its frozen probe" {
+  expect printed_within(69m, "alarm: the probe's reading is ") == []
+  expect printed_within(71m, "alarm: the probe's reading is ") == ["stuck"]
 }
 END
 
