@@ -168,8 +168,9 @@ pub fn lower_reading_gets_no_less_air(
 
   // Both plans were made from the same report, so they began with the same motors running.
   prove pond.motors.keys() == motors.keys()
-  prove every name, motor in motors { pond.motors.get(name) == motor }
   prove pond.motors.values() == motors.values()
+
+  // So they differ only in what their oxygen calls for.
   proof less_oxygen_never_gets_less_air(pond.thresholds, min(lower, higher), higher, motors.size)
   proof_only(if lower <= higher { at_lower >= at_higher })
 }
@@ -194,7 +195,6 @@ pub fn doubted_reading_gets_no_less_air(
 
   // Both plans were made from the same report, so they began with the same motors running.
   prove pond.motors.keys() == motors.keys()
-  prove every name, motor in motors { pond.motors.get(name) == motor }
   prove pond.motors.values() == motors.values()
   proof less_oxygen_never_gets_less_air(
     pond.thresholds,
