@@ -1,7 +1,8 @@
 # Notes
 
 ## Open questions
-None.
+1. **A motor that comes back from a short dropout in the other state.** The ticket says that a motor keeps its clock after any short dropout. But one that ran for an hour, and is back stopped, could then be started at once, which breaks rule 1 (and the other way round, rule 2). Those rules outrank the ticket, so it begins a full rest or run. Is that what you want?
+2. **A trip looks like a missed round,** since both are reported as unavailable. So a motor that trips and is restarted within the dropout time keeps its clock, as does one that's run by hand and stopped again while it's away. Should a caller be able to tell the two apart? That would take a new motor state, and programs that match on all three would have to change.
 
 ## Rules that must always hold
 In rules 3 to 5, a pond's oxygen is its believed reading, or the stand-in for one that isn't believed.
@@ -15,10 +16,15 @@ In rules 3 to 5, a pond's oxygen is its believed reading, or the stand-in for on
 7. A reading that isn't believed never stops a motor, and never gets less air than it would if believed.
 8. Once a watched pond has gone its grace time without a believed reading, or has none, every plan on an unbelieved reading starts every motor that may start, and raises the probe alarm.
 9. A reading at or below critical always raises the critical alarm.
+10. A motor that's unavailable is never switched, and never counted on for air.
+11. Without a dropout time, or with one of zero, no motor keeps its clock through a dropout.
 
 ## Other rules
 - Aerators take turns. The rested one that has gone longest without being asked to start goes first, and ties go in the order of setup. A cancelled start counts as a turn.
-- A motor that someone else switched, or that comes back from being unavailable, begins a full minimum run or rest at the report that shows it. One that was started by hand is stopped like any other.
+- A motor that someone else switched begins a full minimum run or rest at the report that shows it. One that was started by hand is stopped like any other.
+- A motor's dropout lasts from the first report that shows it unavailable to the first that shows it back, and each is measured alone. A request for a plan counts as a report, unless it's refused.
+- A motor keeps its clock, with the time away included, if its dropout is shorter than the pond's dropout time and it's back in the state that it left in. After any other dropout, or if it was unavailable in its first report, it begins a full rest or run.
+- A dropout time is optional, and can't be negative.
 - A motor's rest counts from its first report. So after the control program restarts, a pond goes one minimum rest without a new start, however low its oxygen is.
 - Aerators that have started stay on until a believed reading is above the high threshold, even after dawn or once a failed probe is back.
 - A pond needs at least one aerator, distinct names for them, `critical < low < below <= high`, and an early start of between one and all of its aerators.
