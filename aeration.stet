@@ -5,11 +5,14 @@ pub module
 // A crash in the control program would leave every pond unwatched.
 must not panic
 
+import ./dropout
 import ./motor
 import ./night
 import ./oxygen
 import ./probe { History, Judgment }
 
+pub type DropoutError = dropout.DropoutError
+pub type DropoutTime = dropout.DropoutTime
 pub type Aerator = motor.Aerator
 pub type MinimumTime = motor.MinimumTime
 pub type Motor = motor.Motor
@@ -32,6 +35,7 @@ pub unique type Pond {
   pub readonly thresholds: Thresholds,
   pub readonly early_start: EarlyStart,
   pub readonly watch: ProbeWatch?,
+  pub readonly dropout_time: Duration,  // This is zero if the pond was given none.
   pub readonly motors: Map<Text, Motor>,
   pub readonly reported_at: MonotonicTime,
   pub readonly has_open_plan: Bool,
@@ -53,6 +57,7 @@ pub unique type Pond {
       and @thresholds == old @thresholds
       and @early_start == old @early_start
       and @watch == old @watch
+      and @dropout_time == old @dropout_time
   }
 
   // The motors stay in the order of setup, and only a plan uses up a turn.
@@ -132,6 +137,7 @@ pub fn Pond.new(
   early_start: EarlyStart,
   aerators: [Aerator],
   watch: ProbeWatch? = none,
+  dropout_time: DropoutTime? = none,
 ) -> Pond fails SetupError {
   claim succeeds
     == (thresholds.critical < thresholds.low < early_start.below <= thresholds.high
@@ -165,6 +171,7 @@ pub fn Pond.new(
       and result.thresholds == thresholds
       and result.early_start == early_start
       and result.watch == watch
+      and result.dropout_time == (dropout_time?.duration else 0s)
       and result.motors.keys() == aerators.map(aerator => aerator.name)
   }
 
@@ -184,6 +191,7 @@ pub fn Pond.new(
     thresholds,
     early_start,
     watch,
+    dropout_time: dropout_time?.duration else 0s,
     motors,
     reported_at: MonotonicTime.distant_past(),
     has_open_plan: false,

@@ -11,7 +11,7 @@ status=0
 # package by name, so it sees only what a user would.
 check() {
   cat > "$folder/main.stet" <<END
-import aeration { Aerator, EarlyStart, Plan, Pond, ProbeWatch, Status, Thresholds }
+import aeration { Aerator, DropoutTime, EarlyStart, Plan, Pond, ProbeWatch, Status, Thresholds }
 import io
 import web
 
@@ -105,7 +105,7 @@ refused 'copying a pond' unmet-trait '' "$cancel; _ = copy pond"
 for edit in 'name = "south"' 'thresholds.low = 3' 'early_start.aerators = 1' 'motors.clear()' \
   'reported_at = status.at' 'has_open_plan = false' 'last_asked.clear()' \
   'planned_start.clear()' 'planned_stop.clear()' 'watch = none' \
-  'history.last_believed = none'; do
+  'history.last_believed = none' 'dropout_time = 1h'; do
   refused "pond.$edit" private-field '' "$cancel; pond.$edit"
 done
 
@@ -116,6 +116,9 @@ done
 
 refused 'a watch that skips its checks' private-field '' \
   "$cancel; _ = ProbeWatch { jump: 0, band: 0, stuck_time: 0s, grace: 0s }"
+
+refused 'a dropout time that skips its check' private-field '' \
+  "$cancel; _ = DropoutTime { duration: -1m }"
 
 refused 'a negative minimum rest' literal-range '' \
   "$cancel; _ = Aerator { name: \"jet\", min_run: 0s, min_rest: -1us }"

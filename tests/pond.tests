@@ -1,4 +1,4 @@
-import ../aeration { EarlyStart, MotorState, Pond, ProbeWatch, Status, Thresholds }
+import ../aeration { DropoutTime, EarlyStart, MotorState, Pond, ProbeWatch, Status, Thresholds }
 import ./helpers {
   aerator, early_start, minute, no_forecast, pond_with, states, status, thresholds,
 }
@@ -27,6 +27,13 @@ test "a pond has a probe watch only if it's given one" {
   watch = ProbeWatch(jump: 1, band: 0.02, stuck_time: 60m, grace: 15m)
   expect Pond("north", thresholds, early_start, aerators, watch).watch == watch
   expect Pond("north", thresholds, early_start, aerators).watch is none
+}
+
+test "a pond's dropout time is zero unless it's given one" {
+  aerators = [aerator("a"), aerator("b")]
+  pond = Pond("north", thresholds, early_start, aerators, dropout_time: DropoutTime(10m))
+  expect pond.dropout_time == 10m
+  expect Pond("north", thresholds, early_start, aerators).dropout_time == 0s
 }
 
 test "a report restarts the timers of just the motors that changed" {
