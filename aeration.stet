@@ -43,6 +43,10 @@ pub unique type Pond {
   // When a plan last asked for each aerator to start, whether or not that plan was carried out.
   last_asked: Map<Text, MonotonicTime> = Map(),
 
+  // Each motor's record from just before its latest dropout. This isn't a field of Motor, since a
+  // program whose pattern names all of those would no longer compile.
+  before_dropout: Map<Text, Motor> = Map(),
+
   history: History = History {},
 
   // What the latest plan switches.
@@ -199,7 +203,8 @@ pub fn Pond.new(
 }
 
 // Records the state of every motor in the pond. One that has changed, whoever switched it, begins
-// its minimum run or rest at `at`.
+// its minimum run or rest at `at`. But one that's back from a dropout that was shorter than the
+// dropout time, in the state that it left in, keeps its clock.
 pub fn Pond.report(edit self, states: Map<Text, MotorState>, at: MonotonicTime) fails ReportError {
   claim succeeds == (old self).accepts(states, at)
   claim if fails { identical(self, old self) }
@@ -223,7 +228,21 @@ pub fn Pond.report(edit self, states: Map<Text, MotorState>, at: MonotonicTime) 
     if not states.has(name) { fail :missing_aerator(name) }
   }
 
-  for name, edit motor in @motors { motor.record(states[name], at) }
+  for name, edit motor in @motors {
+    state = states[name]
+    if state == motor.state { continue }
+    if state is :unavailable { @before_dropout[name] = motor }
+
+    // A motor that's back in the other state was switched while it was away, perhaps just now.
+    if motor.is_briefly_away(at, @dropout_time)
+        and @before_dropout.get(name) is some(before)
+        and before.state == state {
+      motor.record(state, before.since)
+    } else {
+      motor.record(state, at)
+    }
+  }
+
   @reported_at = at
 }
 

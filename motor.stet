@@ -15,7 +15,8 @@ pub type Motor {
   pub readonly state: MotorState,
 
   // When the motor was first reported in this state. The change itself may have been earlier, but
-  // not later, so a time that's counted from here is never too short.
+  // not later, so a time that's counted from here is never too short. A motor that keeps its clock
+  // through a dropout gets back the time that it had before.
   pub readonly since: MonotonicTime,
 }
 
@@ -35,6 +36,10 @@ pub fn Motor.may_start(self, now: MonotonicTime) -> Bool {
 
 pub fn Motor.may_stop(self, now: MonotonicTime) -> Bool {
   @state is :running and now - @since >= @min_run
+}
+
+internal fn Motor.is_briefly_away(self, now: MonotonicTime, dropout_time: Duration) -> Bool {
+  @state is :unavailable and now - @since < dropout_time
 }
 
 internal fn Motor.record(edit self, state: MotorState, at: MonotonicTime) {

@@ -11,7 +11,9 @@ status=0
 # package by name, so it sees only what a user would.
 check() {
   cat > "$folder/main.stet" <<END
-import aeration { Aerator, DropoutTime, EarlyStart, Plan, Pond, ProbeWatch, Status, Thresholds }
+import aeration {
+  Aerator, DropoutTime, EarlyStart, Motor, Plan, Pond, ProbeWatch, Status, Thresholds,
+}
 import io
 import web
 
@@ -78,6 +80,8 @@ accepted 'cancelling a plan' '' "$cancel"
 accepted 'confirming a plan' '' "$confirm"
 accepted 'a lookup that only reads' '_ = Relays.is_on()' "$cancel"
 accepted 'a lookup that reads a file' '_ = io.read("wind") catch _ { return none }' "$cancel"
+accepted "a pattern that names all of a motor's fields" '' \
+  "$cancel; Motor { min_run: _, min_rest: _, state: _, since: _ } = pond.motors[\"jet\"]"
 
 refused 'a lookup that switches a motor' effect-not-allowed 'Relays.switch_on()' "$cancel"
 refused 'a lookup that saves a file' effect-not-allowed 'io.save("wind", "2") catch _ {}' "$cancel"
@@ -105,7 +109,7 @@ refused 'copying a pond' unmet-trait '' "$cancel; _ = copy pond"
 for edit in 'name = "south"' 'thresholds.low = 3' 'early_start.aerators = 1' 'motors.clear()' \
   'reported_at = status.at' 'has_open_plan = false' 'last_asked.clear()' \
   'planned_start.clear()' 'planned_stop.clear()' 'watch = none' \
-  'history.last_believed = none' 'dropout_time = 1h'; do
+  'history.last_believed = none' 'dropout_time = 1h' 'before_dropout.clear()'; do
   refused "pond.$edit" private-field '' "$cancel; pond.$edit"
 done
 

@@ -1,0 +1,161 @@
+import ../aeration { Aerator, DropoutTime, MotorState, Pond, ProbeWatch, Status }
+import ./helpers { Outcome, carry_out, early_start, minute, no_forecast, status, thresholds }
+
+fn two_motor_pond(dropout_time: DropoutTime?, watch: ProbeWatch? = none) -> Pond {
+  aerators = ["a", "b"].map(name => Aerator { name, min_run: 20m, min_rest: 15m })
+  Pond("north", thresholds, early_start, aerators, watch, dropout_time)
+}
+
+fn usual_pond() -> Pond { two_motor_pond(DropoutTime(10m)) }
+
+fn pair(a: MotorState, b: MotorState) -> Map<Text, MotorState> {
+  Map.of_pairs([("a", a), ("b", b)])
+}
+
+fn report_both(edit pond: Pond, state: MotorState, at: Int) {
+  pond.report(pair(state, state), minute(at))
+}
+
+fn starts(start: List<Text>, shortfall: Int = 0) -> Outcome {
+  Outcome { reason: :low_oxygen, start, shortfall }
+}
+
+fn stops(stop: List<Text>) -> Outcome { Outcome { reason: :high_oxygen, stop } }
+
+fn after_a_missed_round(dropout_time: DropoutTime?) -> Outcome {
+  var pond = two_motor_pond(dropout_time)
+  report_both(edit pond, :stopped, 0)
+  report_both(edit pond, :unavailable, 5)
+  report_both(edit pond, :stopped, 10)
+  carry_out(edit pond, 1.5, minute(15))
+}
+
+test "a missed round doesn't restart a rest" {
+  expect after_a_missed_round(DropoutTime(10m)) == starts(["a", "b"])
+}
+
+test "a missed round restarts a rest if the dropout time is none or zero" {
+  expect after_a_missed_round(none) == starts([], shortfall: 2)
+  expect after_a_missed_round(DropoutTime(0s)) == starts([], shortfall: 2)
+}
+
+test "a dropout that lasts the whole dropout time restarts a rest" {
+  var pond = usual_pond()
+  report_both(edit pond, :stopped, -60)
+  report_both(edit pond, :unavailable, 0)
+  report_both(edit pond, :unavailable, 5)
+  pond.report(pair(:stopped, :unavailable), minute(9))
+  report_both(edit pond, :stopped, 10)
+  expect carry_out(edit pond, 1.5, minute(10)) == starts(["a"], shortfall: 1)
+  expect carry_out(edit pond, 1.5, minute(24)) == starts([], shortfall: 1)
+  expect carry_out(edit pond, 1.5, minute(25)) == starts(["b"])
+}
+
+test "a run goes on through a short dropout" {
+  var pond = usual_pond()
+  pond.report(pair(:running, :stopped), minute(0))
+  pond.report(pair(:unavailable, :stopped), minute(10))
+  pond.report(pair(:running, :stopped), minute(15))
+  expect carry_out(edit pond, 8, minute(19)) == stops([])
+  expect carry_out(edit pond, 8, minute(20)) == stops(["a"])
+}
+
+test "while a motor is away, another stands in for it, and it isn't switched" {
+  var pond = usual_pond()
+  pond.report(pair(:running, :stopped), minute(-60))
+  pond.report(pair(:unavailable, :stopped), minute(0))
+  expect carry_out(edit pond, 3, minute(0)) == starts(["b"])
+  expect carry_out(edit pond, 8, minute(5)) == stops([])
+  pond.report(pair(:running, :running), minute(8))
+  expect carry_out(edit pond, 8, minute(8)) == stops(["a"])
+}
+
+test "each dropout is measured alone" {
+  var pond = usual_pond()
+  report_both(edit pond, :stopped, 0)
+  report_both(edit pond, :unavailable, 1)
+  report_both(edit pond, :stopped, 7)
+  report_both(edit pond, :unavailable, 8)
+  report_both(edit pond, :stopped, 14)
+  expect carry_out(edit pond, 1.5, minute(15)) == starts(["a", "b"])
+}
+
+test "a motor that was unavailable in its first report has no clock to keep" {
+  var pond = two_motor_pond(DropoutTime(each(10m, Duration.from_ms(Int.max_value()))))
+  report_both(edit pond, :unavailable, 0)
+  report_both(edit pond, :stopped, 5)
+  expect carry_out(edit pond, 1.5, minute(19)) == starts([], shortfall: 2)
+  expect carry_out(edit pond, 1.5, minute(20)) == starts(["a", "b"])
+}
+
+test "a watched pond with no reading starts the motors that are just back" {
+  watch = ProbeWatch(jump: 1, band: 0.02, stuck_time: 60m, grace: 15m)
+  var pond = two_motor_pond(DropoutTime(10m), watch)
+  report_both(edit pond, :stopped, -60)
+  report_both(edit pond, :unavailable, 0)
+  request = Status { ..status(pond, none, minute(5)), motors: pair(:stopped, :stopped) }
+  plan = pond.plan(request, no_forecast)
+  expect plan.start.keys() == ["a", "b"] and plan.shortfall == 0 and plan.probe_alarm
+  pond.confirm(take plan, minute(5))
+}
+
+test "a motor that ran, and is back stopped, has a full rest" {
+  var pond = usual_pond()
+  report_both(edit pond, :running, -60)
+  report_both(edit pond, :unavailable, 0)
+  report_both(edit pond, :stopped, 5)
+  expect carry_out(edit pond, 1.5, minute(19)) == starts([], shortfall: 2)
+  expect carry_out(edit pond, 1.5, minute(20)) == starts(["a", "b"])
+}
+
+test "a motor that was stopped, and is back running, has a full run" {
+  var pond = usual_pond()
+  report_both(edit pond, :stopped, -60)
+  report_both(edit pond, :unavailable, 0)
+  report_both(edit pond, :running, 5)
+  expect carry_out(edit pond, 8, minute(24)) == stops([])
+  expect carry_out(edit pond, 8, minute(25)) == stops(["a", "b"])
+}
+
+test "a short dropout doesn't bring back the clock that a long one lost" {
+  var pond = usual_pond()
+  report_both(edit pond, :stopped, -60)
+  report_both(edit pond, :unavailable, -30)
+  report_both(edit pond, :stopped, 0)
+  report_both(edit pond, :unavailable, 1)
+  report_both(edit pond, :stopped, 2)
+  expect carry_out(edit pond, 1.5, minute(14)) == starts([], shortfall: 2)
+  expect carry_out(edit pond, 1.5, minute(15)) == starts(["a", "b"])
+}
+
+// Asks for a plan with both motors in this state, and cancels it.
+fn request_both(edit pond: Pond, state: MotorState, at: Int) {
+  request = Status { ..status(pond, 5, minute(at)), motors: pair(state, state) }
+  pond.cancel(pond.plan(request, no_forecast))
+}
+
+test "a request for a plan begins and ends a dropout, even if the plan is cancelled" {
+  back = each(9, 10)
+  var pond = usual_pond()
+  report_both(edit pond, :stopped, -60)
+  request_both(edit pond, :unavailable, 0)
+  request_both(edit pond, :stopped, back)
+  expect pond.motors["a"].since == minute(if back == 9 { -60 } else { 10 })
+}
+
+test "a request that's refused neither begins a dropout nor ends one" {
+  var pond = usual_pond()
+  report_both(edit pond, :stopped, -60)
+  plan = pond.plan(status(pond, 5, minute(-30)), no_forecast)
+  expect request_both(edit pond, :unavailable, -20) fails :plan_open
+  pond.cancel(take plan)
+  report_both(edit pond, :unavailable, 0)
+  report_both(edit pond, :stopped, 5)
+  expect pond.motors["a"].since == minute(-60)
+
+  report_both(edit pond, :unavailable, 10)
+  report_both(edit pond, :unavailable, 15)
+  expect request_both(edit pond, :stopped, 14) fails :out_of_order
+  report_both(edit pond, :stopped, 20)
+  expect pond.motors["a"].since == minute(20)
+}
