@@ -2,8 +2,8 @@
 
 import random
 import ../aeration {
-  Aerator, Celsius, EarlyStart, Forecast, MetersPerSecond, MgPerLiter, MotorState, Oxygen, Plan,
-  Pond, ProbeWatch, Reason, Status, Verdict,
+  Aerator, Celsius, DropoutTime, EarlyStart, Forecast, MetersPerSecond, MgPerLiter, MotorState,
+  Oxygen, Plan, Pond, ProbeWatch, Reason, Status, Verdict,
 }
 import ./helpers { early_start, minute, thresholds, wall_minute }
 
@@ -40,13 +40,29 @@ data ModelMotor {
   name: Text,
   run: Int,
   rest: Int,
+  dropout_time: Int,
   state: MotorState = :stopped,
   since: Int = 0,
   last_turn: Int = -1,
+
+  // Every change of state, and its time.
+  changes: List<(MotorState, Int)> = [(:stopped, 0)],
 }
 
+// The clock is found by going back over each short dropout that has this state on both sides.
 fn ModelMotor.become(edit self, state: MotorState, now: Int) {
-  if state != @state { self = ModelMotor { ..self, state, since: now } }
+  if state == @state { return }
+  @state = state
+  @changes.push((state, now))
+  var i = @changes.size - 1
+  while i >= 2
+      and @changes[i - 1].0 == :unavailable
+      and @changes[i - 2].0 == state
+      and @changes[i].1 < @changes[i - 1].1 + @dropout_time {
+    i -= 2
+  }
+
+  @since = @changes[i].1
 }
 
 // The jump is in steps of 0.25 mg/L, and the band in hundredths. The stuck time is in steps of 5m.
@@ -173,9 +189,17 @@ fn real_watch(watch: ModelWatch?) -> ProbeWatch? {
   ProbeWatch(MgPerLiter.units(25 * jump), MgPerLiter.units(band), stuck * 5m, grace * 1m)
 }
 
-fn compare(installed: Count, early_count: Count, watch: ModelWatch?, rounds: [Round]) {
-  var motors =
-    List.filled_by(installed, i => ModelMotor { name: names[i], run: 3 * i, rest: 8 - 2 * i })
+fn compare(
+  installed: Count,
+  early_count: Count,
+  watch: ModelWatch?,
+  rounds: [Round],
+  dropout_time: Int? = none,
+) {
+  var motors = List.filled_by(installed, i => {
+    ModelMotor { name: names[i], run: 3 * i, rest: 8 - 2 * i, dropout_time: dropout_time else 0 }
+  })
+
   early = min(early_count, installed)
   aerators = motors.map(m => Aerator { name: m.name, min_run: m.run * 1m, min_rest: m.rest * 1m })
   var pond = Pond(
@@ -184,6 +208,7 @@ fn compare(installed: Count, early_count: Count, watch: ModelWatch?, rounds: [Ro
     EarlyStart { ..early_start, aerators: early },
     aerators,
     real_watch(watch),
+    if dropout_time is some(minutes) { DropoutTime(minutes * 1m) } else { none },
   )
   pond.report(Map.of(motors, m => (m.name, m.state)), minute(0))
 
@@ -298,4 +323,22 @@ test "a watched pond agrees with the model over a long run" (
   })
 
   compare(installed, early_count, watch, rounds)
+}
+
+// Rounds are close together here, and each has a surprise, so that many dropouts are short.
+test "a pond with a dropout time agrees with the model over a long run" (
+  installed: Count,
+  watch: ModelWatch?,
+  dropout_time: Minutes,
+  seed: u64,
+) {
+  var rng = random.new(seed)
+  rounds = List.filled_by(200, _ => {
+    oxygen = rng.below(901)
+    round = random_round(edit rng, oxygen)
+    surprise: (Count, MotorState) = (1 + rng.below(5), MotorState.all[rng.below(3)])
+    Round { ..round, wait: rng.below(4), surprise }
+  })
+
+  compare(installed, 1, watch, rounds, dropout_time)
 }
