@@ -56,6 +56,7 @@ pub unique type Pond {
   claim @thresholds.are_in_order() and @thresholds.low < @early_start.below <= @thresholds.high
   claim 1 <= @early_start.aerators <= @motors.size
   claim every _, motor in @motors { motor.since <= @reported_at }
+  claim every _, motor in @before_dropout { motor.since <= @reported_at }
   claim every pub method {
     @name == old @name
       and @thresholds == old @thresholds
@@ -67,6 +68,9 @@ pub unique type Pond {
   // The motors stay in the order of setup, and only a plan uses up a turn.
   claim every pub method { @motors.keys() == old @motors.keys() }
   claim every pub method except [plan] { identical(@last_asked, old @last_asked) }
+
+  // Only a report begins a dropout.
+  claim every pub method except [report, plan] { identical(@before_dropout, old @before_dropout) }
 
   // A reading counts however its plan ends.
   claim every pub method except [plan, probe_serviced] { @history == old @history }
@@ -154,7 +158,9 @@ pub fn Pond.new(
   }
 
   claim if succeeds {
-    every aerator in aerators { result.last_turn(aerator.name) is none }
+    every aerator in aerators {
+      result.last_turn(aerator.name) is none and result.clock_to_keep(aerator.name) is none
+    }
   }
 
   claim if succeeds { result.remembers_no_reading() }
@@ -209,8 +215,10 @@ pub fn Pond.report(edit self, states: Map<Text, MotorState>, at: MonotonicTime) 
   claim succeeds == (old self).accepts(states, at)
   claim if fails { identical(self, old self) }
   claim if succeeds {
-    not @has_open_plan and @reported_at == at and is_recorded(old @motors, @motors, states, at)
+    not @has_open_plan and @reported_at == at and @has_recorded(old self, states, at)
   }
+
+  claim if succeeds and @dropout_time == 0s { is_recorded(old @motors, @motors, states, at) }
 
   // A refusal names a real fault.
   claim if fails :plan_open { old @has_open_plan }
@@ -229,6 +237,15 @@ pub fn Pond.report(edit self, states: Map<Text, MotorState>, at: MonotonicTime) 
   }
 
   for name, edit motor in @motors {
+    invariant every _, kept in @before_dropout { kept.since <= old @reported_at }
+    invariant every other, _ in old @motors {
+      if _rest.has(other) {
+        @clock_to_keep(other) == (old self).clock_to_keep(other)
+      } else {
+        @has_recorded_motor(old self, other, states, at)
+      }
+    }
+
     state = states[name]
     if state == motor.state { continue }
     if state is :unavailable { @before_dropout[name] = motor }
@@ -263,7 +280,22 @@ pub fn Pond.plan(edit self, status: Status, lookup: readonly fn() -> Forecast?) 
   claim if succeeds {
     @is_waiting_for(result)
       and @reported_at == status.at
-      and is_recorded(old @motors, @motors, status.motors, status.at)
+      and @has_recorded(old self, status.motors, status.at)
+  }
+
+  claim if succeeds and @dropout_time == 0s {
+    is_recorded(old @motors, @motors, status.motors, status.at)
+  }
+
+  // A motor that's unavailable is never switched, and only those reported running count for air.
+  claim if succeeds {
+    every name, state in status.motors {
+      if state is :unavailable { not result.start.has(name) and not result.stop.has(name) }
+    }
+  }
+
+  claim if succeeds {
+    @running_count() == @motors.count((name, _) => status.motors.get(name) == :running)
   }
 
   // The plan is open, and is this pond's. This doesn't rest on `is_waiting_for`.
@@ -622,7 +654,56 @@ pub spec fn Pond.starts_all_it_may(self, plan: Plan) -> Bool {
   }
 }
 
-// Every motor is in the state that was reported for it.
+// The motor's record from just before its latest dropout, or none if it has never dropped out.
+pub spec fn Pond.clock_to_keep(self, name: Text) -> Motor? { @before_dropout.get(name) }
+
+// What a motor's rest or run is counted from, once it's been reported in this state.
+pub spec fn Pond.clock_for(
+  self,
+  name: Text,
+  state: MotorState,
+  at: MonotonicTime,
+) -> MonotonicTime {
+  motor = @motors.get(name) else return at
+  if state == motor.state { return motor.since }
+  if motor.state != :unavailable or at - motor.since >= @dropout_time { return at }
+  if @clock_to_keep(name) is some(kept) and kept.state == state { kept.since } else { at }
+}
+
+// Every motor is in the state that was reported for it, and has the clock that goes with that.
+pub spec fn Pond.has_recorded(
+  self,
+  before: Pond,
+  states: Map<Text, MotorState>,
+  at: MonotonicTime,
+) -> Bool {
+  @motors.size == before.motors.size
+    and every name, _ in before.motors { @has_recorded_motor(before, name, states, at) }
+}
+
+spec fn Pond.has_recorded_motor(
+  self,
+  before: Pond,
+  name: Text,
+  states: Map<Text, MotorState>,
+  at: MonotonicTime,
+) -> Bool {
+  before.motors.get(name) is some(motor)
+    and @motors.get(name) is some(recorded)
+    and states.get(name) == recorded.state
+    and recorded.min_run == motor.min_run
+    and recorded.min_rest == motor.min_rest
+    and recorded.since == before.clock_for(name, recorded.state, at)
+    and @clock_to_keep(name)
+      == if recorded.state == :unavailable and motor.state != :unavailable {
+        motor
+      } else {
+        before.clock_to_keep(name)
+      }
+}
+
+// Every motor is in the state that was reported for it, and every change restarted a clock. That's
+// all there is to a report in a pond with no dropout time.
 pub spec fn is_recorded(
   before: Map<Text, Motor>,
   after: Map<Text, Motor>,

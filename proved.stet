@@ -3,7 +3,6 @@
 
 import ./aeration {
   Aerator, Forecast, Motor, MotorState, Oxygen, Plan, Pond, ProbeWatch, ReportError, Status,
-  is_recorded,
 }
 import ./oxygen { less_oxygen_never_gets_less_air }
 
@@ -15,29 +14,65 @@ pub type Step =
 pub type Ending = confirm(MonotonicTime) | cancel
 
 // The caller's own note of one motor, which it keeps without looking at the pond's record.
-type Logbook { state: MotorState, changed_at: MonotonicTime }
+type Logbook {
+  dropout_time: Duration,
+  state: MotorState = :unavailable,
+
+  // The state that it was last seen in, if any, and when it was first seen in that and not the
+  // other. These two take no notice of dropouts.
+  last_seen: MotorState? = none,
+  switched_at: MonotonicTime = MonotonicTime.distant_past(),
+
+  // When its latest dropout began, and what its rest or run is counted from.
+  left_at: MonotonicTime = MonotonicTime.distant_past(),
+  counted_from: MonotonicTime = MonotonicTime.distant_past(),
+}
 
 fn Logbook.write(edit self, state: MotorState, at: MonotonicTime) {
-  if state != @state { self = Logbook { state, changed_at: at } }
+  if state == @state { return }
+  @state = state
+  if state is :unavailable {
+    @left_at = at
+  } else if @last_seen != state {
+    @last_seen = state
+    @switched_at = at
+    @counted_from = at
+  } else if at - @left_at >= @dropout_time {
+    @counted_from = at
+  }
+}
+
+fn Logbook.matches(self, motor: Motor) -> Bool {
+  motor.state == @state
+    and motor.since == if @state is :unavailable { @left_at } else { @counted_from }
 }
 
 // Runs a pond through any steps, and watches any one of its aerators. By the logbook, that motor is
-// never switched too soon, and the pond's record of it never differs from the logbook.
+// never switched too soon, and the pond's record of it never differs from the logbook. However long
+// the dropout time, it also has its whole rest or run after any switch that the caller saw.
 pub fn motor_is_protected(edit pond: Pond, watched: Aerator, steps: [Step]) -> Bool {
   // This is how `Pond.new` leaves it.
   require not pond.has_open_plan, pond.motors.get(watched.name) == Motor(watched)
+  proved require pond.clock_to_keep(watched.name) is none
 
   claim result
 
-  var log = Logbook { state: :unavailable, changed_at: MonotonicTime.distant_past() }
+  var log = Logbook { dropout_time: pond.dropout_time }
   name = watched.name
   for step in steps {
-    invariant not pond.has_open_plan
+    invariant not pond.has_open_plan and log.dropout_time == pond.dropout_time
     invariant pond.motors.get(name) is some(motor)
       and motor.min_run == watched.min_run
       and motor.min_rest == watched.min_rest
-      and motor.state == log.state
-      and motor.since == log.changed_at
+      and log.matches(motor)
+    invariant log.switched_at <= log.counted_from <= pond.reported_at
+    invariant if log.state is not :unavailable {
+      log.last_seen == log.state
+    } else if pond.clock_to_keep(name) is some(kept) {
+      log.last_seen == kept.state and kept.since == log.counted_from
+    } else {
+      log.last_seen is none
+    }
 
     match step {
       :report(states, at) => {
@@ -50,7 +85,7 @@ pub fn motor_is_protected(edit pond: Pond, watched: Aerator, steps: [Step]) -> B
         log.write(status.motors[name], status.at)
         starts = plan.start.has(name)
         stops = plan.stop.has(name)
-        elapsed = status.at - log.changed_at
+        elapsed = min(status.at - log.counted_from, status.at - log.switched_at)
         has_rested = log.state is :stopped and elapsed >= watched.min_rest
         has_run = log.state is :running and elapsed >= watched.min_run
 
@@ -67,7 +102,7 @@ pub fn motor_is_protected(edit pond: Pond, watched: Aerator, steps: [Step]) -> B
       }
     }
 
-    if pond.motors[name].state != log.state { return false }
+    if not log.matches(pond.motors[name]) { return false }
   }
 
   true
@@ -122,9 +157,7 @@ fn air_called_for(edit pond: Pond, status: Status, forecast: Forecast?) -> Int f
   }
 
   claim if succeeds and planned_for is none { result == pond.motors.size }
-  claim if succeeds {
-    is_recorded(old pond.motors, pond.motors, status.motors, status.at)
-  }
+  claim if succeeds { pond.has_recorded(old pond, status.motors, status.at) }
 
   claim pond.motors.keys() == old pond.motors.keys()
   claim pond.thresholds == old pond.thresholds and pond.early_start == old pond.early_start
