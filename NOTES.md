@@ -22,9 +22,6 @@ In rules 3 to 5, a pond's oxygen is its believed reading, or the stand-in for on
 ## Other rules
 - Aerators take turns. The rested one that has gone longest without being asked to start goes first, and ties go in the order of setup. A cancelled start counts as a turn.
 - A motor that someone else switched begins a full minimum run or rest at the report that shows it. One that was started by hand is stopped like any other.
-- A motor's dropout lasts from the first report that shows it unavailable to the first that shows it back, and each is measured alone. A request for a plan counts as a report, unless it's refused.
-- A motor keeps its clock, with the time away included, if its dropout is shorter than the pond's dropout time and it's back in the state that it left in. After any other dropout, or if it was unavailable in its first report, it begins a full rest or run.
-- A dropout time is optional, and can't be negative.
 - A motor's rest counts from its first report. So after the control program restarts, a pond goes one minimum rest without a new start, however low its oxygen is.
 - Aerators that have started stay on until a believed reading is above the high threshold, even after dawn or once a failed probe is back.
 - A pond needs at least one aerator, distinct names for them, `critical < low < below <= high`, and an early start of between one and all of its aerators.

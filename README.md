@@ -7,8 +7,8 @@ Add it to your program with `stet add PATH/TO/THIS/FOLDER farm/aeration`. Keep o
 
 ```stet
 import farm/aeration {
-  Aerator, EarlyStart, Forecast, MgPerLiter, MotorState, Oxygen, Pond, ProbeWatch, Status,
-  Thresholds,
+  Aerator, DropoutTime, EarlyStart, Forecast, MgPerLiter, MotorState, Oxygen, Pond, ProbeWatch,
+  Status, Thresholds,
 }
 import tasks
 
@@ -22,6 +22,7 @@ fn main() {
       Aerator { name: "jet", min_run: 5m, min_rest: 5m },
     ],
     ProbeWatch(jump: 1, band: 0.02, stuck_time: 60m, grace: 15m),  // Optional, in mg/L.
+    dropout_time: DropoutTime(8m),  // Optional. This rides out one missed round, but not two.
   )
 
   var forecast: Forecast? = none
@@ -74,9 +75,9 @@ fn fetch_forecast() -> Forecast? { none }
 | `pond.report(motors, at)` | Records the motors' states without making a plan. |
 | `pond.probe_serviced()` | Forgets the believed readings and the stretch, and changes nothing else. Call it at any time, even while a plan is open. |
 
-Report every motor as `:running`, `:stopped` or `:unavailable`. The last is for one that has tripped, is locked out or can't be reached, and another aerator then stands in for it. It begins a full rest or run when it's back. `Oxygen.of(x)` turns an `MgPerLiter` into a reading, or into none if it's outside 0 to 100 mg/L.
+Report every motor as `:running`, `:stopped` or `:unavailable`. The last is for one that has tripped, is locked out or can't be reached, and another aerator then stands in for it. It begins a full rest or run when it's back, unless it keeps its clock (see "Riding out dropouts"). `Oxygen.of(x)` turns an `MgPerLiter` into a reading, or into none if it's outside 0 to 100 mg/L.
 
-**A link that keeps dropping keeps its motors from starting.** If it drops more often than their minimum rest, they never start, even at critical oxygen, and each plan that needs them shows a shortfall.
+**A link that keeps dropping keeps its motors from starting, unless the dropout time is longer than its dropouts.** If their clocks restart more often than their minimum rest, they never start, even at critical oxygen, and each plan that needs them shows a shortfall. To choose a dropout time, multiply the most rounds in a row that your link misses by the time between rounds, and add about half a round, since rounds run late and a dropout has to be shorter. With rounds every 5 minutes, 8 minutes rides out one missed round, and 13 rides out two. Go no longer than you need, since the pond can't see what a motor does while it's away.
 
 ## What it decides
 Oxygen here is the believed reading, or the stand-in for one that isn't believed (see "Watching the probe").
@@ -95,6 +96,19 @@ Oxygen here is the believed reading, or the stand-in for one that isn't believed
 **The lookup** may read a variable, a file or a `readonly` port. It can't make an HTTP call, even a GET, since that could switch a relay. Keep it quick, because the plan waits for it.
 
 In every case, a motor waits out its minimum rest or run.
+
+## Riding out dropouts
+A motor's dropout lasts from the first report that shows it unavailable to the first that shows it back. A request for a plan counts as a report, unless it's refused. Each dropout is measured alone, motor by motor. While a motor is away, it's never switched or counted on for air.
+
+| The motor is back | Its rest or run |
+|-|-|
+| In less than the dropout time, in the state that it left in | Keeps its clock. It's counted from where it was before, with the time away included. |
+| In the other state, however soon | Begins in full, since the motor may have only just been switched. |
+| After the dropout time or longer | Begins in full. |
+
+A motor that was unavailable in its first report has no clock to keep. A dropout time of zero is the same as none, and every dropout then restarts the clock. A negative one fails with a `DropoutError`.
+
+**A motor that's switched and switched back while it's away keeps its clock,** since no report shows it. That includes one that trips and is restarted. If you know that it happened, keep reporting the motor as unavailable until the dropout time is up.
 
 ## Watching the probe
 Without a `ProbeWatch`, every reading is believed, and nothing stands in for a missing one. A watch's `jump` and `stuck_time` have to be above zero, and its `band` and `grace` can't be negative, or it fails with a `WatchError`. A plan's `verdict` is the first of these that fits:
@@ -121,6 +135,10 @@ Readings are timed by `status.at`. One counts even if its plan is cancelled, but
 
 ## What's proved
 - No motor is started before its minimum rest is over, or stopped before its minimum run is, by the times that you report. That holds over any run of reports, plans, confirmations, cancellations and services of the probe, and so does this: the record of each motor is what you last reported or confirmed.
+- A motor keeps its clock through a dropout just when "Riding out dropouts" says. Whatever the dropout time, it has its whole rest or run after each stop or start that you reported or confirmed.
+- A motor that's reported unavailable is never switched, and only those that are reported running count as giving air.
+- With no dropout time, or one of zero, every change in a motor's state restarts its clock.
+- `DropoutTime` accepts just the times that aren't negative, and it and the pond keep the one that you gave.
 - A pond never takes a plan for other switches in place of its own, even from a pond with the same name.
 - Only a believed reading above `high` stops a motor. It stops all that have had their run, and starts none.
 - A reading that isn't believed never leaves fewer aerators running or called for than it would if believed.
@@ -143,12 +161,12 @@ In these, a reading is the believed one or its stand-in, and "no reading" means 
 
 **Where the proofs stop.** The claims about plans are proved for a lookup that returns an answer or reads one from a port, whatever that answer is. They don't cover one that panics or never returns. Nor can they tell whether your reports and times are true, whether a believed reading is, or whether you switched what you confirmed.
 
-**The compiler refuses** a program that drops, copies, forges or edits a plan, ends one twice, copies a pond or edits its fields, builds a watch without its checks, or passes a lookup that switches or saves something. [test/misuse.sh](test/misuse.sh) tries each of those. A lookup can still print and log, so don't switch motors by printing from one.
+**The compiler refuses** a program that drops, copies, forges or edits a plan, ends one twice, copies a pond or edits its fields, builds a watch or a dropout time without its checks, or passes a lookup that switches or saves something. [test/misuse.sh](test/misuse.sh) tries each of those. A lookup can still print and log, so don't switch motors by printing from one.
 
 **Checked at run time,** with a panic: a plan goes back to a pond that's waiting for one with its name, time and switches, it isn't confirmed at a time before it was made, and no minimum time is negative. Tests set off each of those checks.
 
 **Not checked:** that each real pond has just one `Pond`, with a name of its own. Two `Pond`s for one real pond would each allow switches that the other didn't know of. Two that share a name can't tell their plans apart if those have the same time and switches.
 
-**Only tested:** which error `Pond`, `ProbeWatch` or `plan` gives when it refuses, and which numbers `Oxygen.of` accepts. The tests also compare ponds, with and without a watch, with a plain model, over generated runs, and [test/readme.sh](test/readme.sh) runs the example above.
+**Only tested:** which error `Pond`, `ProbeWatch` or `plan` gives when it refuses, and which numbers `Oxygen.of` accepts. The tests also compare ponds, with and without a watch and a dropout time, with a plain model, over generated runs, and [test/readme.sh](test/readme.sh) runs the example above.
 
 To check all of this, run `stet prove --thorough` and then `stet test --thorough --scripts`.

@@ -40,6 +40,44 @@ END
 
 stet test "$folder/main.stet" || exit 1
 
+# The example says that it rides out one missed round, but not two. The paddle's rest is 10m.
+mkdir "$folder/dropping"
+sed 's|motors = read_motors()|motors = Link.motors()|' "$folder/main.stet" \
+  > "$folder/dropping/main.stet"
+cat >> "$folder/dropping/main.stet" <<'END'
+
+port Link { motors() -> Map<Text, MotorState> }
+
+type Radio { misses: Int, round: Int = 0 }
+
+default Link = Radio { misses: 0 }
+
+Radio is Link {
+  fn motors(edit self) -> Map<Text, MotorState> {
+    paddle: MotorState = if 1 <= @round <= @misses { :unavailable } else { :stopped }
+    @round += 1
+    Map.of_pairs([("paddle", paddle), ("jet", :unavailable)])
+  }
+}
+END
+
+cat > "$folder/dropping/main.tests" <<'END'
+import system { FakeLog, FakeStdout }
+import tasks
+
+test "the example rides out one missed round, but not two" {
+  misses = each(1, 2)
+  var stdout = FakeStdout.new()
+  _ = tasks.within(21m, () => {
+    with Console = edit stdout, Log = FakeLog.new(), Link = Radio { misses } { main() }
+  })
+
+  expect stdout.out.utf8_lossy().contains("start paddle") == (misses == 1)
+}
+END
+
+stet test "$folder/dropping/main.stet" || exit 1
+
 # A real forecast comes over the network, so that has to compile where the example says to ask.
 mkdir "$folder/online"
 {
