@@ -219,6 +219,9 @@ pub fn Pond.report(edit self, states: Map<Text, MotorState>, at: MonotonicTime) 
   }
 
   claim if succeeds and @dropout_time == 0s { is_recorded(old @motors, @motors, states, at) }
+  claim if succeeds {
+    every name, motor in @motors { states.get(name) == motor.state }
+  }
 
   // A refusal names a real fault.
   claim if fails :plan_open { old @has_open_plan }
@@ -248,7 +251,7 @@ pub fn Pond.report(edit self, states: Map<Text, MotorState>, at: MonotonicTime) 
 
     state = states[name]
     if state == motor.state { continue }
-    if state is :unavailable { @before_dropout[name] = motor }
+    if state is :unavailable and @dropout_time > 0s { @before_dropout[name] = motor }
 
     // A motor that's back in the other state was switched while it was away, perhaps just now.
     if motor.is_briefly_away(at, @dropout_time)
@@ -289,9 +292,11 @@ pub fn Pond.plan(edit self, status: Status, lookup: readonly fn() -> Forecast?) 
 
   // A motor that's unavailable is never switched, and only those reported running count for air.
   claim if succeeds {
-    every name, state in status.motors {
-      if state is :unavailable { not result.start.has(name) and not result.stop.has(name) }
-    }
+    every name in result.start { status.motors.get(name) == :stopped }
+  }
+
+  claim if succeeds {
+    every name in result.stop { status.motors.get(name) == :running }
   }
 
   claim if succeeds {
@@ -654,7 +659,8 @@ pub spec fn Pond.starts_all_it_may(self, plan: Plan) -> Bool {
   }
 }
 
-// The motor's record from just before its latest dropout, or none if it has never dropped out.
+// The motor's record from just before its latest dropout. It's none if the motor has never dropped
+// out, or the pond has no dropout time.
 pub spec fn Pond.clock_to_keep(self, name: Text) -> Motor? { @before_dropout.get(name) }
 
 // What a motor's rest or run is counted from, once it's been reported in this state.
@@ -695,7 +701,7 @@ spec fn Pond.has_recorded_motor(
     and recorded.min_rest == motor.min_rest
     and recorded.since == before.clock_for(name, recorded.state, at)
     and @clock_to_keep(name)
-      == if recorded.state == :unavailable and motor.state != :unavailable {
+      == if @dropout_time > 0s and recorded.state == :unavailable and motor.state != :unavailable {
         motor
       } else {
         before.clock_to_keep(name)

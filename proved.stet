@@ -66,12 +66,13 @@ pub fn motor_is_protected(edit pond: Pond, watched: Aerator, steps: [Step]) -> B
       and motor.min_rest == watched.min_rest
       and log.matches(motor)
     invariant log.switched_at <= log.counted_from <= pond.reported_at
-    invariant if log.state is not :unavailable {
-      log.last_seen == log.state
-    } else if pond.clock_to_keep(name) is some(kept) {
-      log.last_seen == kept.state and kept.since == log.counted_from
-    } else {
-      log.last_seen is none
+    invariant if log.state is not :unavailable { log.last_seen == log.state }
+    invariant if log.state is :unavailable and log.dropout_time > 0s {
+      if pond.clock_to_keep(name) is some(kept) {
+        log.last_seen == kept.state and kept.since == log.counted_from
+      } else {
+        log.last_seen is none
+      }
     }
 
     match step {
