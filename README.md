@@ -134,36 +134,51 @@ Readings are timed by `status.at`. One counts even if its plan is cancelled, but
 - The first reading after a service, or after your program restarts, is believed, even if the probe is still out of the water.
 
 ## What's proved
-- No motor is started before its minimum rest is over, or stopped before its minimum run is, by the times that you report. That holds over any run of reports, plans, confirmations, cancellations and services of the probe, and so does this: the record of each motor is what you last reported or confirmed.
-- A motor keeps its clock through a dropout just when "Riding out dropouts" says. Whatever the dropout time, it has its whole rest or run after each stop or start that you reported or confirmed.
-- A motor that's reported unavailable is never switched, and only those that are reported running count as giving air.
-- With no dropout time, or one of zero, every change in a motor's state restarts its clock.
-- `DropoutTime` accepts just the times that aren't negative, and it and the pond keep the one that you gave.
-- A pond never takes a plan for other switches in place of its own, even from a pond with the same name.
-- Only a believed reading above `high` stops a motor. It stops all that have had their run, and starts none.
-- A reading that isn't believed never leaves fewer aerators running or called for than it would if believed.
-- Over any run, once a watched pond has gone its grace time without a believed reading, or has none, every plan on an unbelieved reading starts every rested motor and raises the probe alarm.
-- A reading at or below `critical` always raises the critical alarm.
-- Each plan's verdict, stand-in and alarms are just as "Watching the probe" says. Only a plan or a service changes what a pond remembers of its readings. A service forgets them all, and changes nothing else.
-- `ProbeWatch` accepts just the settings given above, and it and the pond keep them as you gave them.
-- A plan starts just enough motors to reach the number that's called for, or else every rested one, with the rest as its shortfall. That number rises at even steps from `low` to `critical`.
+**Motors**
+- No motor is started before its minimum rest is over, or stopped before its minimum run is. It has that whole time after each stop or start that you reported or confirmed, over any run of calls and with any dropout time.
+- The record of each motor is always what you last reported or confirmed.
+- A motor that's reported unavailable is never switched. Only those that are reported running count as giving air.
+- A motor keeps its clock through a dropout just when "Riding out dropouts" says. With no dropout time, or one of zero, every change in its state restarts its clock.
 - Aerators take turns. No rested one is passed over for one that was asked to start more recently, and ties go in the order of setup.
-- `Pond` accepts your settings exactly when `critical < low < below <= high`, the aerators' names are distinct, and an early start is of between one and all of them. It keeps those settings as you gave them.
-- A report or a request for a plan is refused exactly when a plan is still open, its time is earlier than the last one, or it doesn't name just the pond's motors. It then changes nothing. The error from `report` names a fault that's really there.
+
+**Air.** Oxygen here is the believed reading, or its stand-in.
+- Only a believed reading above `high` stops motors. It stops all that have had their run, and starts none.
+- Between the thresholds, a motor starts only if your lookup returned a calm, warm night that's now under way.
+- Below `low`, a pond that has a rested motor is never left with nothing running or starting. The number that's called for rises at even steps from `low` to `critical`.
+- At or below `critical`, or with neither a believed reading nor a stand-in, every rested motor is started.
+- On a calm, warm night, oxygen under `below` gets at least the early start's number running or called for.
+- At or below `high`, lower oxygen never leaves fewer aerators running or called for, whatever the forecast.
+- A plan starts just enough motors to reach the number that's called for. If too few are rested, it starts all of those, and its `shortfall` is how many are lacking.
+- Your lookup is asked at most once for each plan, and just when the forecast rule says. It isn't asked if there's no oxygen to go by, or if the request is refused.
+- A plan's `reason` is `:calm_warm_night` just when your lookup was asked, and returned such a night. Otherwise it says where the oxygen lies, or that there's none to go by.
+
+**The probe**
+- Each plan's verdict, stand-in and alarms are just as "Watching the probe" says. So a plan on a reading at or below `critical` always raises the critical alarm.
+- A reading that isn't believed never leaves fewer aerators running or called for than it would if believed.
+- If a watched pond has had no believed reading within its grace time, every plan on an unbelieved reading starts every rested motor and raises the probe alarm.
+- Only a plan or a service changes what a pond remembers of its readings. A service forgets them all, and changes nothing else.
+
+**Settings and refusals**
+- `Pond` accepts your settings exactly when `critical < low < below <= high`, the aerators' names are distinct, and an early start is of between one and all of them.
+- `ProbeWatch` and `DropoutTime` accept just the settings that their sections allow. Every setting is kept as you gave it.
+- A report or a request for a plan is refused exactly when a plan is still open, its time is earlier than the last one, or it leaves out a motor or names an unknown one. It then changes nothing. The error from `report` names a fault that's really there.
 - The package's own code doesn't panic, apart from the checks at run time below.
 
-In these, a reading is the believed one or its stand-in, and "no reading" means that there's neither:
-- Between the thresholds, a motor starts only if your lookup returned a calm, warm night that's now under way.
-- Below `low`, a pond that has a rested motor is never left with nothing running or starting. At `critical`, or with no reading, every rested motor is started.
-- Whatever the forecast, a lower reading never leaves fewer aerators running or called for. On a calm, warm night, that's at least the early start's number at any reading under `below`.
-- A plan's `reason` is `:calm_warm_night` just when the forecast rule applied. Otherwise it says where the reading lies, or that there was none.
-- Your lookup is asked at most once for each plan, and just when the forecast rule above says. It isn't asked with no reading, or for a request that's refused.
-
-**Where the proofs stop.** The claims about plans are proved for a lookup that returns an answer or reads one from a port, whatever that answer is. They don't cover one that panics or never returns. Nor can they tell whether your reports and times are true, whether a believed reading is, or whether you switched what you confirmed.
+**Where the proofs stop**
+- They go by what you tell the pond. They can't tell whether your reports, times or believed readings are true, or whether you switched what you confirmed.
+- A switch that no report shows gets no minimum rest or run. That includes a trip and a restart within a dropout that's shorter than the dropout time.
+- A request that's refused gives no plan, so it starts nothing and raises no alarm, however low the oxygen is.
+- They cover a lookup that returns an answer or reads one from a port, whatever that answer is, but not one that panics or never returns.
 
 **The compiler refuses** a program that drops, copies, forges or edits a plan, ends one twice, copies a pond or edits its fields, builds a watch or a dropout time without its checks, or passes a lookup that switches or saves something. [test/misuse.sh](test/misuse.sh) tries each of those. A lookup can still print and log, so don't switch motors by printing from one.
 
-**Checked at run time,** with a panic: a plan goes back to a pond that's waiting for one with its name, time and switches, it isn't confirmed at a time before it was made, and no minimum time is negative. Tests set off each of those checks.
+**Checked at run time,** with a panic:
+- Every `confirm` and `cancel` checks that the pond is waiting for a plan with that name, time and switches. It's proved that no plan for other switches passes, even from a pond with the same name.
+- A plan can't be confirmed at a time before it was made.
+- A minimum time can't be negative.
+- A reading or a threshold has to be from 0 to 100 mg/L. So pass your probe's number through `Oxygen.of`, which gives none in place of a panic.
+
+Tests set off the first three.
 
 **Not checked:** that each real pond has just one `Pond`, with a name of its own. Two `Pond`s for one real pond would each allow switches that the other didn't know of. Two that share a name can't tell their plans apart if those have the same time and switches.
 
