@@ -32,3 +32,26 @@ These act as the owner has already settled: a restarted program starts nothing f
 - README.md said that a lower reading or stand-in never leaves fewer aerators running. Its claim doesn't count a plan's stops, and above `high` it's untrue: after 8.00, a believed 7.50 stops both motors, while a jumped 9.50, for which 8.00 stands in, stops neither. The ticket asks for that, so the words were at fault. Rule 4 in NOTES.md is as broad.
 - That a pond never takes another's plan holds because it's checked on every call, with a panic.
 - Its list of checks at run time left out one. Passing an `MgPerLiter` of −0.01 or 100.01 as a reading, without `Oxygen.of`, compiles if the number isn't known in advance, and then panics in the caller.
+
+## 2027-01-07, of d5c65e4
+**No bug found.** This second review looked where the one above didn't. Its cases also follow SPEC.md, a ticket or README.md, so they're for the owner to decide.
+
+### What was tried
+- The forecast rule at each edge of dusk, dawn, wind and temperature, and with wrong days and nonsense values.
+- Callers that go wrong: dead relays, a stop that's ignored, a retry at the same instant, a stale status, and a panic while a plan is open.
+- Eight tasks that share one pond and are cancelled in mid-plan. One got a plan in each round, and the rest were refused.
+- Every earlier demo and README example, against today's package. All compile, and each demo prints what it did then.
+- Settings read from JSON, and readings of NaN and infinity. Bad numbers were refused. A `readonly` port whose provider saves a file doesn't compile.
+- 4 million plans in one process, which took 1 s and 14 MB, and `stet release` of the package, which passed.
+
+### For the owner to decide
+The pond and the watch are as in the review above, with an early start of one aerator below 6. The worst come first.
+
+1. **A dead relay can keep a good motor off just when oxygen is critical.** The demo's loop gives up at the first switch that fails, then cancels and reports. Say a's relay fails, but a is still reported stopped. At 3.50, turns get b started. At 1.50, every plan lists a and then b, since both use up their turn, so after two hours nothing is running. Each plan has the critical alarm, but no shortfall. The demo escapes this by reporting a jammed motor as unavailable. Should the README say to try every switch in a plan, and to report a motor that won't start as unavailable?
+2. **A forecast for the wrong night turns the early start off without a sign.** On a calm, warm night, 5.00 starts nothing if the forecast has one calendar day's sunset and sunrise, so that dawn is before dusk. Nor does it if a fetch after midnight returns the coming evening's forecast, which the README's example would keep in place of tonight's. The plan looks just like one for a windy night. Only a comment in night.stet says which night to give. Should the README say so, and should a dawn before dusk be flagged?
+3. **A panic in the caller while a plan is open locks the pond for good.** This takes a program that survives a panic, as one does that shares a pond and runs each round in `tasks.isolated`. A round at 0 panics while it's switching. Every later request is refused because a plan is open, even a day later at 1.50, and no call can end that plan. A new `Pond` is the only way out, and it then waits a full rest. Should there be a way to give up a lost plan?
+4. **A slow weather service can keep every motor off in the README's example.** Its fetch adds to the time between rounds, and so to each dropout. With a link that misses every other round and a reading of 1.50, motors start if the fetch takes 2 minutes. If it takes 3, none starts in 10 hours, though the shortfall is shown. The example says that it rides out one missed round, and asks for a time limit without saying how short. Should it give one?
+5. **A watch can doubt true readings until it's serviced, in two ways that the README's limits don't name.** Both keep every motor running, with the probe alarm, so they cost power and not fish.
+   - One stray low is enough if it's the first reading after a service or a restart. After 0.50, true readings near 7.70 are jumped, even a week later. The README says that it takes two.
+   - One quick rise is enough, with no gap in readings. After 2.00 and 1.90, the aerators bring 3.10, 3.90 and so on up to 7.50, and each is jumped.
+6. **Between the thresholds, nothing stands in for a motor that trips.** 3.90 starts a, which is unavailable at 10. At 4.20, b isn't started, and there's no shortfall, so the pond has no air until it's below 4 again. SPEC.md asks for that, but the README and the ticket say that another aerator stands in, with no exception. Should the README name it?
