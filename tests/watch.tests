@@ -1,5 +1,6 @@
 import ../aeration {
-  Aerator, EarlyStart, Forecast, MotorState, Oxygen, Pond, ProbeWatch, Reason, Status, Verdict,
+  Aerator, DropoutTime, EarlyStart, Forecast, MotorState, Oxygen, Pond, ProbeWatch, Reason, Status,
+  Verdict,
 }
 import ./helpers { early_start, minute, no_forecast, status, thresholds, wall_minute }
 
@@ -251,4 +252,50 @@ test "servicing the probe leaves an open plan, the motors and their turns alone"
   pond.confirm(take plan, minute(6))
   expect pond.motors["b"].state == :running
   expect round(edit pond, 3, 10).start == ["c"]
+}
+
+// Returns a pond whose probe has read 7.70 from minute 0 to 75, so both motors have run since 70.
+fn frozen_pond() -> Pond {
+  aerators = ["a", "b"].map(name => Aerator { name, min_run: 20m, min_rest: 15m })
+  var pond = Pond("north", thresholds, early_start, aerators, usual_watch(), DropoutTime(10m))
+  pond.report(Map.of(aerators, aerator => (aerator.name, MotorState.stopped)), minute(-60))
+  for at in 0..=75 by 5 { _ = round(edit pond, 7.7, at) }
+  expect pond.motors.all((_, motor) => motor.state == :running and motor.since == minute(70))
+  pond
+}
+
+test "a frozen probe is still stuck after a stray high" {
+  var pond = frozen_pond()
+  expect round(edit pond, 9.9, 80) == blind(:jumped)
+  for at in 85..=180 by 5 { expect round(edit pond, 7.7, at) == blind(:stuck) }
+}
+
+test "a frozen probe is still stuck after a stray low" {
+  var pond = frozen_pond()
+  low_stands_in = Said { verdict: :stuck, reason: :low_oxygen, critical_alarm: true }
+  expect round(edit pond, 0, 80) == Said { ..believed(:low_oxygen), critical_alarm: true }
+  expect round(edit pond, 7.72, 85) == low_stands_in
+  expect round(edit pond, 7.72, 90) == low_stands_in
+  expect round(edit pond, 7.72, 95) == blind(:stuck)
+}
+
+test "two believed readings make a pond forget its stuck level" {
+  var pond = frozen_pond()
+  expect round(edit pond, 6.9, 80) == believed(:between_thresholds)
+  expect round(edit pond, 6.8, 85) == believed(:between_thresholds)
+  expect round(edit pond, 7.7, 90) == Said { ..believed(:high_oxygen), stop: ["a", "b"] }
+}
+
+test "a stuck reading between two believed ones keeps the stuck level" {
+  var pond = frozen_pond()
+  expect round(edit pond, 6.9, 80) == believed(:between_thresholds)
+  expect round(edit pond, 7.7, 85) == Said { verdict: :stuck, reason: :between_thresholds }
+  expect round(edit pond, 6.8, 90) == believed(:between_thresholds)
+  expect round(edit pond, 7.7, 95) == Said { verdict: :stuck, reason: :between_thresholds }
+}
+
+test "a service makes a pond forget its stuck level" {
+  var pond = frozen_pond()
+  pond.probe_serviced()
+  expect round(edit pond, 7.7, 90) == Said { ..believed(:high_oxygen), stop: ["a", "b"] }
 }
