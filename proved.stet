@@ -278,3 +278,43 @@ pub fn bad_probe_is_never_trusted(edit pond: Pond, watch: ProbeWatch, steps: [St
 
   true
 }
+
+// Runs a pond through any steps, while the caller notes the last reading that a plan called stuck.
+// Whatever strays come between, that reading isn't believed again and stops no motor, until the
+// probe has been serviced or has given two believed readings.
+pub fn stuck_reading_stays_doubted(edit pond: Pond, steps: [Step]) -> Bool {
+  claim result
+
+  var last_stuck: Oxygen? = none, believed_since = 0
+  for step in steps {
+    invariant 0 <= believed_since <= 2
+
+    match step {
+      :report(states, at) => pond.report(states, at) catch _ { continue }
+      :service => {
+        pond.probe_serviced()
+        last_stuck = none
+      }
+      :plan(status, forecast, ending) => {
+        plan = pond.plan(status, () => forecast) catch _ { continue }
+        verdict = plan.verdict
+        is_trusted = verdict is :believed or not plan.stop.is_empty()
+
+        match ending {
+          :confirm(at) => pond.confirm(take plan, at)
+          :cancel => pond.cancel(take plan)
+        }
+
+        is_repeat = last_stuck is some(oxygen) and status.oxygen == oxygen
+        if is_repeat and believed_since < 2 and is_trusted { return false }
+        if verdict is :believed { believed_since = min(believed_since + 1, 2) }
+        if verdict is :stuck {
+          last_stuck = status.oxygen
+          believed_since = 0
+        }
+      }
+    }
+  }
+
+  true
+}

@@ -69,28 +69,51 @@ fn ModelMotor.become(edit self, state: MotorState, now: Int) {
 data ModelWatch { jump: Count, band: Int where 0 <= it <= 3, stuck: Count, grace: Minutes }
 
 // The model keeps every reading since the probe was last serviced.
-data Entry { oxygen: Int, at: Int, is_believed: Bool }
+data Entry { oxygen: Int, at: Int, verdict: Verdict }
+
+fn ModelWatch.is_near(self, a: Int, b: Int) -> Bool { a - @band <= b <= a + @band }
+
+// Returns the first reading of this one's stretch, if that has lasted the stuck time.
+fn long_stretch(oxygen: Int, now: Int, earlier: [Entry], watch: ModelWatch) -> Int? {
+  readings = earlier.map(entry => (entry.oxygen, entry.at)) + [(oxygen, now)]
+  var first = readings[0]
+  for next in readings {
+    if not watch.is_near(first.0, next.0) { first = next }
+  }
+
+  if first.1 + 5 * watch.stuck <= now { first.0 } else { none }
+}
+
+// Goes back to the reading that set the level, unless two were believed with no stuck one between.
+fn stuck_level(log: [Entry], watch: ModelWatch) -> Int? {
+  var believed = 0
+  for i, entry in reverse log {
+    if entry.verdict == :believed { believed += 1 }
+    if believed == 2 { return none }
+    if entry.verdict != :stuck { continue }
+    if long_stretch(entry.oxygen, entry.at, log[..i], watch) is some(level) { return level }
+    believed = 0
+  }
+
+  none
+}
 
 fn verdict_on(reading: Int?, now: Int, log: [Entry], model_watch: ModelWatch?) -> Verdict {
   oxygen = reading else return :missing
   watch = model_watch else return :believed
-  last_two = log.filter(entry => entry.is_believed).last_items(2)
+  last_two = log.filter(entry => entry.verdict == :believed).last_items(2)
   if not last_two.is_empty() and last_two.all(entry => oxygen > entry.oxygen + 25 * watch.jump) {
     return :jumped
   }
 
-  readings = log.map(entry => (entry.oxygen, entry.at)) + [(oxygen, now)]
-  var first = readings[0]
-  for next in readings {
-    if not (first.0 - watch.band <= next.0 <= first.0 + watch.band) { first = next }
-  }
-
-  if first.1 + 5 * watch.stuck <= now { :stuck } else { :believed }
+  if long_stretch(oxygen, now, log, watch) is not none { return :stuck }
+  if stuck_level(log, watch) is some(level) and watch.is_near(level, oxygen) { return :stuck }
+  :believed
 }
 
 fn stand_in(doubted: Int?, now: Int, log: [Entry], model_watch: ModelWatch?) -> Int? {
   watch = try model_watch
-  last = try log.last_where(entry => entry.is_believed)
+  last = try log.last_where(entry => entry.verdict == :believed)
   if last.at + watch.grace <= now { return none }
   if doubted is some(oxygen) and oxygen < last.oxygen { oxygen } else { last.oxygen }
 }
@@ -230,7 +253,7 @@ fn compare(
       oxygen: if is_believed { round.oxygen } else { stand_in(round.oxygen, now, log, watch) },
     }
 
-    if round.oxygen is some(oxygen) { log.push(Entry { oxygen, at: now, is_believed }) }
+    if round.oxygen is some(oxygen) { log.push(Entry { oxygen, at: now, verdict }) }
 
     earlier_lookups = Lookups.note.calls.size
     plan = pond.plan(status, () => forecast_for(round, now))
@@ -323,6 +346,21 @@ test "a watched pond agrees with the model over a long run" (
   })
 
   compare(installed, early_count, watch, rounds)
+}
+
+// This probe keeps going back to one level, after any number of stray readings.
+test "a pond with a frozen probe agrees with the model over a long run" (
+  watch: ModelWatch,
+  seed: u64,
+) {
+  var rng = random.new(seed)
+  level = 25 * (1 + rng.below(35))
+  rounds = List.filled_by(200, _ => {
+    oxygen = if rng.below(4) == 0 { rng.below(901) } else { level + rng.below(watch.band + 2) }
+    random_round(edit rng, oxygen)
+  })
+
+  compare(2, 1, watch, rounds)
 }
 
 // Rounds are close together here, and each has a surprise, so that many dropouts are short.
