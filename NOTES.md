@@ -18,6 +18,7 @@ In rules 3 to 5, a pond's oxygen is its believed reading, or the stand-in for on
 9. A reading at or below critical always raises the critical alarm.
 10. A motor that's unavailable is never switched, and never counted on for air.
 11. Without a dropout time, or with one of zero, no motor keeps its clock through a dropout.
+12. While a pond has a stuck level, no reading within the band of it is believed.
 
 ## Other rules
 - Aerators take turns. The rested one that has gone longest without being asked to start goes first, and ties go in the order of setup. A cancelled start counts as a turn.

@@ -73,7 +73,7 @@ fn fetch_forecast() -> Forecast? { none }
 | `pond.confirm(take plan, at)` | Records that the whole plan was carried out. Read the clock after the last switch. |
 | `pond.cancel(take plan)` | Drops the plan. If you carried out part of it, call `report` next, before you undo any of it. A run that's never reported earns the motor no rest. |
 | `pond.report(motors, at)` | Records the motors' states without making a plan. |
-| `pond.probe_serviced()` | Forgets the believed readings and the stretch, and changes nothing else. Call it at any time, even while a plan is open. |
+| `pond.probe_serviced()` | Forgets the believed readings, the stretch and the stuck level, and changes nothing else. Call it at any time, even while a plan is open. |
 
 Report every motor as `:running`, `:stopped` or `:unavailable`. The last is for one that has tripped, is locked out or can't be reached, and another aerator then stands in for it. It begins a full rest or run when it's back, unless it keeps its clock (see "Riding out dropouts"). `Oxygen.of(x)` turns an `MgPerLiter` into a reading, or into none if it's outside 0 to 100 mg/L.
 
@@ -117,8 +117,10 @@ Without a `ProbeWatch`, every reading is believed, and nothing stands in for a m
 |-|-|
 | `:missing` | There's none. |
 | `:jumped` | It's more than `jump` above each of the last two believed readings, however old, or above the only one. With none, nothing has jumped. |
-| `:stuck` | Its stretch began at least `stuck_time` ago. A stretch lasts while readings stay within `band` of its first, ends included. Jumped readings count in it, and missing ones are skipped. |
+| `:stuck` | Its stretch began at least `stuck_time` ago, or it's within `band` of the pond's stuck level, ends included. A stretch lasts while readings stay within `band` of its first, ends included. Jumped readings count in it, and missing ones are skipped. |
 | `:believed` | Any other. |
+
+**The stuck level** keeps one stray reading from having a frozen probe believed again. When a reading is stuck because its stretch has lasted `stuck_time`, that stretch's first reading becomes the level. The pond forgets it at a service, or once two readings have been believed since the last stuck one.
 
 **A reading that isn't believed stops nothing.** While the last believed reading is younger than `grace`, it stands in, or the doubted reading does if that's lower. The plan is the one that the stand-in would get, with its reason and forecast. Otherwise it's the plan for no reading, so a doubted 5.0 may start every aerator.
 
@@ -128,6 +130,8 @@ Readings are timed by `status.at`. One counts even if its plan is cancelled, but
 
 **The watch's limits:**
 - A truly steady pond looks stuck.
+- A frozen probe that flickers by more than `band`, or strays before it's ever stuck, may never be caught.
+- A stray that's believed is acted on, even from a frozen probe, so one above `high` stops motors. Two with no stuck reading between them make the pond forget its stuck level.
 - A real rise during a gap in readings may look jumped until the probe is serviced. So may the true readings after two stray lows in a row.
 - Slow drift goes unnoticed.
 - A sharp fall looks like one stray low until a second reading is believed. So the reading right after it is believed up to `jump` above the old level, and may stop motors.
@@ -154,6 +158,7 @@ Readings are timed by `status.at`. One counts even if its plan is cancelled, but
 
 **The probe**
 - Each plan's verdict, stand-in and alarms are just as "Watching the probe" says. So a plan on a reading at or below `critical` always raises the critical alarm.
+- While a pond has a stuck level, no reading within `band` of it is believed. Over any run of calls, the last reading that was stuck isn't believed again, and stops no motor, until a service or two believed readings.
 - A reading that isn't believed never leaves fewer aerators running or called for than it would if believed.
 - If a watched pond has had no believed reading within its grace time, every plan on an unbelieved reading starts every rested motor and raises the probe alarm.
 - Only a plan or a service changes what a pond remembers of its readings. A service forgets them all, and changes nothing else.

@@ -333,6 +333,11 @@ pub fn Pond.plan(edit self, status: Status, lookup: readonly fn() -> Forecast?) 
     @history.follows(old @history, watch, status.oxygen, status.at)
   }
 
+  // While a pond has a stuck level, no reading within the band of it is believed.
+  claim if succeeds and status.oxygen is some(oxygen) and (old self).is_stuck_near(oxygen) {
+    result.verdict is not :believed
+  }
+
   // No verdict can hide a critical reading.
   claim if succeeds and status.oxygen is some(oxygen) and oxygen <= @thresholds.critical {
     result.critical_alarm
@@ -628,10 +633,18 @@ pub spec fn Pond.oxygen_for(self, status: Status) -> Oxygen? {
 
 pub spec fn Pond.last_believed_at(self) -> MonotonicTime? { @history.last_believed?.at }
 
+// Whether the pond has a stuck level, and this reading is within the band of it.
+pub spec fn Pond.is_stuck_near(self, oxygen: Oxygen) -> Bool {
+  @watch is some(watch) and @history.stuck_level is some(level) and watch.is_near(level, oxygen)
+}
+
+pub spec fn Pond.has_believed_since_stuck(self) -> Bool { @history.has_believed_since_stuck }
+
 pub spec fn Pond.remembers_no_reading(self) -> Bool {
   @history.last_believed is none
     and @history.believed_before is none
     and @history.stretch_start is none
+    and @history.stuck_level is none
 }
 
 pub spec fn Pond.reason_for(self, reading: Oxygen?) -> Reason {

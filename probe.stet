@@ -63,6 +63,10 @@ internal data History {
   last_believed: Reading? = none,
   believed_before: Oxygen? = none,
   stretch_start: Reading? = none,
+
+  // Where the probe was last found frozen. A stray reading ends a stretch, but this outlasts it.
+  stuck_level: Oxygen? = none,
+  has_believed_since_stuck: Bool = false,
 }
 
 // Judges a reading, and remembers it for the next.
@@ -96,8 +100,15 @@ fn ProbeWatch.record(self, edit history: History, reading: Oxygen?, at: Monotoni
   history.stretch_start = start
 
   if @has_jumped(history, oxygen) { return :jumped }
-  if at - start.at >= @stuck_time { return :stuck }
+  if at - start.at >= @stuck_time { history.stuck_level = start.oxygen }
+  if history.stuck_level is some(level) and @is_in_band(oxygen, level) {
+    history.has_believed_since_stuck = false
+    return :stuck
+  }
 
+  // It takes two believed readings to forget the level, since one may be a stray.
+  if history.has_believed_since_stuck { history.stuck_level = none }
+  history.has_believed_since_stuck = true
   history.believed_before = history.last_believed?.oxygen
   history.last_believed = Reading { oxygen, at }
   :believed
@@ -106,7 +117,11 @@ fn ProbeWatch.record(self, edit history: History, reading: Oxygen?, at: Monotoni
 // Returns the first reading of the stretch that this one is in.
 fn ProbeWatch.stretch_start(self, history: History, reading: Reading) -> Reading {
   first = history.stretch_start else return reading
-  if (reading.oxygen - first.oxygen).abs() <= @band { first } else { reading }
+  if @is_in_band(reading.oxygen, first.oxygen) { first } else { reading }
+}
+
+fn ProbeWatch.is_in_band(self, oxygen: Oxygen, level: Oxygen) -> Bool {
+  (oxygen - level).abs() <= @band
 }
 
 // It takes two believed readings, so that one stray low doesn't make the true ones look jumped.
@@ -141,8 +156,20 @@ internal spec fn History.verdict_for(
     return :jumped
   }
 
-  began = if @stretch_start is some(first) and first.is_near(oxygen, watch) { first.at } else { at }
-  if at - began >= watch.stuck_time { :stuck } else { :believed }
+  if @long_stretch_for(watch, oxygen, at) is not none { return :stuck }
+  if @stuck_level is some(level) and watch.is_near(level, oxygen) { :stuck } else { :believed }
+}
+
+// The first reading of this one's stretch, if that has lasted the stuck time.
+spec fn History.long_stretch_for(
+  self,
+  watch: ProbeWatch,
+  oxygen: Oxygen,
+  at: MonotonicTime,
+) -> Oxygen? {
+  first = @stretch_start else return none
+  if not watch.is_near(first.oxygen, oxygen) { return none }
+  if at - first.at >= watch.stuck_time { first.oxygen } else { none }
 }
 
 internal spec fn History.stand_in_for(
@@ -156,7 +183,8 @@ internal spec fn History.stand_in_for(
   if reading is some(doubted) and doubted < last.oxygen { doubted } else { last.oxygen }
 }
 
-// Any reading outside the band begins a stretch, and only a believed one joins the last two.
+// Any reading outside the band begins a stretch, and only a believed one joins the last two. Only a
+// stuck one sets the stuck level, and the second believed one since then forgets it.
 internal spec fn History.follows(
   self,
   before: History,
@@ -165,15 +193,25 @@ internal spec fn History.follows(
   at: MonotonicTime,
 ) -> Bool {
   oxygen = reading else return self == before
-  continues = before.stretch_start is some(first) and first.is_near(oxygen, watch)
+  verdict = before.verdict_for(watch, reading, at)
+  continues = before.stretch_start is some(first) and watch.is_near(first.oxygen, oxygen)
+  level: Oxygen? = match verdict {
+    :stuck => before.long_stretch_for(watch, oxygen, at) else before.stuck_level
+    :believed if before.has_believed_since_stuck => none
+    else => before.stuck_level
+  }
+
   @stretch_start == (if continues { before.stretch_start } else { Reading { oxygen, at } })
-    and if before.verdict_for(watch, reading, at) is :believed {
+    and @stuck_level == level
+    and @has_believed_since_stuck
+      == (verdict is :believed or (verdict is :jumped and before.has_believed_since_stuck))
+    and if verdict is :believed {
       @last_believed == Reading { oxygen, at } and @believed_before == before.last_believed?.oxygen
     } else {
       @last_believed == before.last_believed and @believed_before == before.believed_before
     }
 }
 
-spec fn Reading.is_near(self, oxygen: Oxygen, watch: ProbeWatch) -> Bool {
-  @oxygen.units - watch.band.units <= oxygen.units <= @oxygen.units + watch.band.units
+internal spec fn ProbeWatch.is_near(self, level: Oxygen, oxygen: Oxygen) -> Bool {
+  level.units - @band.units <= oxygen.units <= level.units + @band.units
 }

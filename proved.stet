@@ -288,6 +288,9 @@ pub fn stuck_reading_stays_doubted(edit pond: Pond, steps: [Step]) -> Bool {
   var last_stuck: Oxygen? = none, believed_since = 0
   for step in steps {
     invariant 0 <= believed_since <= 2
+    invariant if last_stuck is some(oxygen) and believed_since < 2 {
+      pond.is_stuck_near(oxygen) and pond.has_believed_since_stuck() == (believed_since == 1)
+    }
 
     match step {
       :report(states, at) => pond.report(states, at) catch _ { continue }

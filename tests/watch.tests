@@ -299,3 +299,18 @@ test "a service makes a pond forget its stuck level" {
   pond.probe_serviced()
   expect round(edit pond, 7.7, 90) == Said { ..believed(:high_oxygen), stop: ["a", "b"] }
 }
+
+test "the stuck level's band is around the stretch's first reading, ends included" {
+  var pond = frozen_pond()
+  expect round(edit pond, 7.72, 80) == blind(:stuck)
+  expect round(edit pond, 9.9, 85) == blind(:jumped)
+  (oxygen, verdict) = each<(Oxygen, Verdict)>((7.67, :believed), (7.68, :stuck), (7.73, :believed))
+  expect round(edit pond, oxygen, 90).verdict == verdict
+}
+
+test "a believed stray above high stops a frozen pond's motors until its grace and their rest end" {
+  var pond = frozen_pond()
+  expect round(edit pond, 8, 90) == Said { ..believed(:high_oxygen), stop: ["a", "b"] }
+  expect round(edit pond, 7.7, 100) == Said { verdict: :stuck, reason: :high_oxygen }
+  expect round(edit pond, 7.7, 105) == blind(:stuck, ["a", "b"])
+}
