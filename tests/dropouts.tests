@@ -1,4 +1,4 @@
-import ../aeration { Aerator, DropoutTime, MotorState, Pond, ProbeWatch, Status }
+import ../aeration { Aerator, DropoutTime, MotorState, Oxygen, Pond, ProbeWatch, Status }
 import ./helpers { Outcome, carry_out, early_start, minute, no_forecast, status, thresholds }
 
 fn two_motor_pond(dropout_time: DropoutTime?, watch: ProbeWatch? = none) -> Pond {
@@ -158,4 +158,83 @@ test "a request that's refused neither begins a dropout nor ends one" {
   expect request_both(edit pond, :stopped, 14) fails :out_of_order
   report_both(edit pond, :stopped, 20)
   expect pond.motors["a"].since == minute(20)
+}
+
+// Asks for a plan at minute 0, and cancels it. Returns the motors that it would have switched.
+fn cancel_plan(edit pond: Pond, oxygen: Oxygen) -> List<Text> {
+  plan = pond.plan(status(pond, oxygen, minute(0)), no_forecast)
+  asked = plan.start.keys() + plan.stop.keys()
+  pond.cancel(take plan)
+  asked
+}
+
+fn watched_pond_with_both(state: MotorState) -> Pond {
+  watch = ProbeWatch(jump: 1, band: 0.02, stuck_time: 60m, grace: 15m)
+  var pond = two_motor_pond(DropoutTime(10m), watch)
+  report_both(edit pond, state, -60)
+  pond
+}
+
+test "a motor that trips on starting has a full rest from when it's back" {
+  var pond = watched_pond_with_both(:stopped)
+  expect cancel_plan(edit pond, 1.5) == ["a", "b"]
+  pond.report(pair(:unavailable, :stopped), minute(0))
+  report_both(edit pond, :stopped, 1)
+  expect carry_out(edit pond, 1.5, minute(1)) == starts(["b"], shortfall: 1)
+  expect carry_out(edit pond, 1.5, minute(15)) == starts([], shortfall: 1)
+  expect carry_out(edit pond, 1.5, minute(16)) == starts(["a"])
+}
+
+test "a motor that drops out on stopping has a full run from when it's back" {
+  var pond = watched_pond_with_both(:running)
+  expect cancel_plan(edit pond, 8) == ["a", "b"]
+  pond.report(pair(:unavailable, :stopped), minute(0))
+  pond.report(pair(:running, :stopped), minute(1))
+  expect carry_out(edit pond, 8, minute(1)) == stops([])
+  expect carry_out(edit pond, 8, minute(20)) == stops([])
+  expect carry_out(edit pond, 8, minute(21)) == stops(["a"])
+}
+
+test "a motor that a cancelled plan didn't ask for keeps its clock" {
+  var pond = watched_pond_with_both(:stopped)
+  expect cancel_plan(edit pond, 3.5) == ["a"]
+  report_both(edit pond, :unavailable, 0)
+  report_both(edit pond, :stopped, 1)
+  expect carry_out(edit pond, 1.5, minute(1)) == starts(["b"], shortfall: 1)
+}
+
+test "a motor that's seen after a cancelled plan keeps its clock through a later dropout" {
+  var pond = watched_pond_with_both(:stopped)
+  expect cancel_plan(edit pond, 1.5) == ["a", "b"]
+  report_both(edit pond, :stopped, 0)
+  pond.report(pair(:unavailable, :stopped), minute(1))
+  report_both(edit pond, :stopped, 2)
+  expect carry_out(edit pond, 1.5, minute(2)) == starts(["a", "b"])
+}
+
+test "after a cancelled plan, a request counts as the next report, unless it's refused" {
+  var pond = watched_pond_with_both(:stopped)
+  expect cancel_plan(edit pond, 1.5) == ["a", "b"]
+  expect request_both(edit pond, :stopped, -1) fails :out_of_order
+  request_both(edit pond, :unavailable, 0)
+  report_both(edit pond, :stopped, 1)
+  expect pond.motors["a"].since == minute(1)
+}
+
+test "a motor that trips on starting doesn't get the clock from an earlier dropout" {
+  var pond = watched_pond_with_both(:stopped)
+  report_both(edit pond, :unavailable, -10)
+  report_both(edit pond, :stopped, -5)
+  expect cancel_plan(edit pond, 1.5) == ["a", "b"]
+  report_both(edit pond, :unavailable, 0)
+  report_both(edit pond, :stopped, 1)
+  expect pond.motors["a"].since == minute(1)
+}
+
+test "a motor that a confirmed plan started keeps its clock" {
+  var pond = watched_pond_with_both(:stopped)
+  expect carry_out(edit pond, 1.5, minute(0)) == starts(["a", "b"])
+  report_both(edit pond, :unavailable, 1)
+  report_both(edit pond, :running, 2)
+  expect pond.motors["a"].since == minute(0)
 }
