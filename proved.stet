@@ -26,9 +26,16 @@ type Logbook {
   // When its latest dropout began, and what its rest or run is counted from.
   left_at: MonotonicTime = MonotonicTime.distant_past(),
   counted_from: MonotonicTime = MonotonicTime.distant_past(),
+
+  // A cancelled plan asked to switch it, and there's been no report since.
+  may_be_switched: Bool = false,
 }
 
 fn Logbook.write(edit self, state: MotorState, at: MonotonicTime) {
+  // If it went away before anyone saw what that plan did, either state counts as a new switch.
+  if @may_be_switched and state is :unavailable { @last_seen = none }
+  @may_be_switched = false
+
   if state == @state { return }
   @state = state
   if state is :unavailable {
@@ -49,7 +56,8 @@ fn Logbook.matches(self, motor: Motor) -> Bool {
 
 // Runs a pond through any steps, and watches any one of its aerators. By the logbook, that motor is
 // never switched too soon, and the pond's record of it never differs from the logbook. However long
-// the dropout time, it also has its whole rest or run after any switch that the caller saw.
+// the dropout time, it also has its whole rest or run after any switch that the caller saw, and
+// after any that a cancelled plan may have made just before the motor dropped out.
 pub fn motor_is_protected(edit pond: Pond, watched: Aerator, steps: [Step]) -> Bool {
   // This is how `Pond.new` leaves it.
   require not pond.has_open_plan, pond.motors.get(watched.name) == Motor(watched)
@@ -96,7 +104,10 @@ pub fn motor_is_protected(edit pond: Pond, watched: Aerator, steps: [Step]) -> B
             if starts { log.write(:running, at) }
             if stops { log.write(:stopped, at) }
           }
-          :cancel => pond.cancel(take plan)
+          :cancel => {
+            pond.cancel(take plan)
+            log.may_be_switched = starts or stops
+          }
         }
 
         if (starts and not has_rested) or (stops and not has_run) { return false }

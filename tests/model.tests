@@ -47,6 +47,9 @@ data ModelMotor {
 
   // Every change of state, and its time.
   changes: List<(MotorState, Int)> = [(:stopped, 0)],
+
+  // The round before this one asked to switch it, and was cancelled.
+  is_in_doubt: Bool = false,
 }
 
 // The clock is found by going back over each short dropout that has this state on both sides.
@@ -239,6 +242,10 @@ fn compare(
   for round in rounds {
     now += round.wait
     if round.surprise is some((pick, state)) { motors[pick % installed].become(state, now) }
+    for edit motor in motors {
+      if motor.is_in_doubt and motor.state == :unavailable { motor.changes = [(:unavailable, now)] }
+    }
+
     status = Status {
       oxygen: round.oxygen.map(hundredths => Oxygen.units(hundredths)),
       motors: Map.of(motors, m => (m.name, m.state)),
@@ -260,6 +267,8 @@ fn compare(
     check_plan(plan, motors, round, finding, now, early, Lookups.note.calls.size - earlier_lookups)
     for edit motor in motors {
       if plan.start.has(motor.name) { motor.last_turn = now }
+      is_asked = plan.start.has(motor.name) or plan.stop.has(motor.name)
+      motor.is_in_doubt = is_asked and round.switching is none
     }
 
     if round.is_serviced {
