@@ -1,8 +1,7 @@
 # Notes
 
 ## Open questions
-1. **A motor that comes back from a short dropout in the other state.** The ticket says that a motor keeps its clock after any short dropout. But one that ran for an hour, and is back stopped, could then be started at once, which breaks rule 1 (and the other way round, rule 2). Those rules outrank the ticket, so it begins a full rest or run. Is that what you want?
-2. **A trip looks like a missed round,** since both are reported as unavailable. So a motor that trips and is restarted within the dropout time keeps its clock, as does one that's run by hand and stopped again while it's away. Should a caller be able to tell the two apart? That would take a new motor state, and programs that match on all three would have to change.
+None.
 
 ## Rules that must always hold
 In rules 3 to 5, a pond's oxygen is its believed reading, or the stand-in for one that isn't believed.
@@ -19,6 +18,7 @@ In rules 3 to 5, a pond's oxygen is its believed reading, or the stand-in for on
 10. A motor that's unavailable is never switched, and never counted on for air.
 11. Without a dropout time, or with one of zero, no motor keeps its clock through a dropout.
 12. While a pond has a stuck level, no reading within the band of it is believed.
+13. A motor that a cancelled plan asked to switch, and that's next reported unavailable, waits a full rest or run from when it's back.
 
 ## Other rules
 - Aerators take turns. The rested one that has gone longest without being asked to start goes first, and ties go in the order of setup. A cancelled start counts as a turn.

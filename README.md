@@ -106,9 +106,9 @@ A motor's dropout lasts from the first report that shows it unavailable to the f
 | In the other state, however soon | Begins in full, since the motor may have only just been switched. |
 | After the dropout time or longer | Begins in full. |
 
-A motor that was unavailable in its first report has no clock to keep. A dropout time of zero is the same as none, and every dropout then restarts the clock. A negative one fails with a `DropoutError`.
+A motor has no clock to keep if it was unavailable in its first report. Nor has one that a cancelled plan asked to start or stop, if the next report shows it unavailable, since it may have tripped on being switched. Each begins in full when it's back. A dropout time of zero is the same as none, and every dropout then restarts the clock. A negative one fails with a `DropoutError`.
 
-**A motor that's switched and switched back while it's away keeps its clock,** since no report shows it. That includes one that trips and is restarted. If you know that it happened, keep reporting the motor as unavailable until the dropout time is up.
+**Any other motor that's switched and switched back while it's away keeps its clock,** since no report shows it. That includes one that trips and is restarted. If you know that it happened, keep reporting the motor as unavailable until the dropout time is up.
 
 ## Watching the probe
 Without a `ProbeWatch`, every reading is believed, and nothing stands in for a missing one. A watch's `jump` and `stuck_time` have to be above zero, and its `band` and `grace` can't be negative, or it fails with a `WatchError`. A plan's `verdict` is the first of these that fits:
@@ -140,6 +140,7 @@ Readings are timed by `status.at`. One counts even if its plan is cancelled, but
 ## What's proved
 **Motors**
 - No motor is started before its minimum rest is over, or stopped before its minimum run is. It has that whole time after each stop or start that you reported or confirmed, over any run of calls and with any dropout time.
+- A motor that a cancelled plan asked to switch, and that's next reported unavailable, waits a full rest or run from when it's back.
 - The record of each motor is always what you last reported or confirmed.
 - A motor that's reported unavailable is never switched. Only those that are reported running count as giving air.
 - A motor keeps its clock through a dropout just when "Riding out dropouts" says. With no dropout time, or one of zero, every change in its state restarts its clock.
@@ -171,7 +172,7 @@ Readings are timed by `status.at`. One counts even if its plan is cancelled, but
 
 **Where the proofs stop**
 - They go by what you tell the pond. They can't tell whether your reports, times or believed readings are true, or whether you switched what you confirmed.
-- A switch that no report shows gets no minimum rest or run. That includes a trip and a restart within a dropout that's shorter than the dropout time.
+- A switch that no report shows gets no minimum rest or run, unless a cancelled plan asked for it and the motor is next reported unavailable. So a trip and a restart get none within any other dropout that's shorter than the dropout time.
 - A request that's refused gives no plan, so it starts nothing and raises no alarm, however low the oxygen is.
 - They cover a lookup that returns an answer or reads one from a port, whatever that answer is, but not one that panics or never returns.
 

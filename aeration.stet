@@ -43,13 +43,13 @@ pub unique type Pond {
   // When a plan last asked for each aerator to start, whether or not that plan was carried out.
   last_asked: Map<Text, MonotonicTime> = Map(),
 
-  // Each motor's record from just before its latest dropout. This isn't a field of Motor, since a
-  // program whose pattern names all of those would no longer compile.
+  // Each motor's record from just before its latest dropout, if it has a clock to keep. This isn't
+  // a field of Motor, since a program whose pattern names all of those would no longer compile.
   before_dropout: Map<Text, Motor> = Map(),
 
   history: History = History {},
 
-  // What the latest plan switches.
+  // What the latest plan switches, until it's confirmed or a report shows what became of it.
   planned_start: Set<Text> = Set(),
   planned_stop: Set<Text> = Set(),
 }
@@ -159,7 +159,9 @@ pub fn Pond.new(
 
   claim if succeeds {
     every aerator in aerators {
-      result.last_turn(aerator.name) is none and result.clock_to_keep(aerator.name) is none
+      result.last_turn(aerator.name) is none
+        and result.clock_to_keep(aerator.name) is none
+        and not result.may_be_switched(aerator.name)
     }
   }
 
@@ -210,7 +212,8 @@ pub fn Pond.new(
 
 // Records the state of every motor in the pond. One that has changed, whoever switched it, begins
 // its minimum run or rest at `at`. But one that's back from a dropout that was shorter than the
-// dropout time, in the state that it left in, keeps its clock.
+// dropout time, in the state that it left in, keeps its clock, unless that dropout began at the
+// first report after a cancelled plan that asked to switch it.
 pub fn Pond.report(edit self, states: Map<Text, MotorState>, at: MonotonicTime) fails ReportError {
   claim succeeds == (old self).accepts(states, at)
   claim if fails { identical(self, old self) }
@@ -221,6 +224,10 @@ pub fn Pond.report(edit self, states: Map<Text, MotorState>, at: MonotonicTime) 
   claim if succeeds and @dropout_time == 0s { is_recorded(old @motors, @motors, states, at) }
   claim if succeeds {
     every name, motor in @motors { states.get(name) == motor.state }
+  }
+
+  claim if succeeds {
+    every name: Text { not @may_be_switched(name) }
   }
 
   // A refusal names a real fault.
@@ -251,7 +258,14 @@ pub fn Pond.report(edit self, states: Map<Text, MotorState>, at: MonotonicTime) 
 
     state = states[name]
     if state == motor.state { continue }
-    if state is :unavailable and @dropout_time > 0s { @before_dropout[name] = motor }
+    if state is :unavailable and @dropout_time > 0s {
+      // A cancelled plan may have switched it, and then the record's clock is too old.
+      if @planned_start.has(name) or @planned_stop.has(name) {
+        _ = @before_dropout.swap_remove(name)
+      } else {
+        @before_dropout[name] = motor
+      }
+    }
 
     // A motor that's back in the other state was switched while it was away, perhaps just now.
     if motor.is_briefly_away(at, @dropout_time)
@@ -264,6 +278,8 @@ pub fn Pond.report(edit self, states: Map<Text, MotorState>, at: MonotonicTime) 
   }
 
   @reported_at = at
+  @planned_start.clear()
+  @planned_stop.clear()
 }
 
 // Records the motors' states as `report` does, and then decides which of them to switch. If the
@@ -306,6 +322,12 @@ pub fn Pond.plan(edit self, status: Status, lookup: readonly fn() -> Forecast?) 
   // The plan is open, and is this pond's. This doesn't rest on `is_waiting_for`.
   claim if succeeds {
     @has_open_plan and result.pond == @name and result.made_at == status.at
+  }
+
+  claim if succeeds {
+    every name: Text {
+      @may_be_switched(name) == (result.start.has(name) or result.stop.has(name))
+    }
   }
 
   // No plan for other switches can be confirmed or cancelled in this one's place, whoever made it.
@@ -449,6 +471,7 @@ pub fn Pond.confirm(edit self, take plan: Plan, at: MonotonicTime) {
   require @is_waiting_for(plan), at >= plan.made_at
 
   claim not @has_open_plan and @reported_at == at and @motors.size == old @motors.size
+  claim every name: Text { not @may_be_switched(name) }
   claim every name, before in old @motors {
     @motors.get(name) is some(motor)
       and motor.follows(before, at)
@@ -473,15 +496,21 @@ pub fn Pond.confirm(edit self, take plan: Plan, at: MonotonicTime) {
 
   @reported_at = at
   @has_open_plan = false
+  @planned_start.clear()
+  @planned_stop.clear()
 }
 
 // Drops the plan, and leaves the record as it was. If some of the plan was carried out, follow this
-// with a `report` of the motors as they now are.
+// with a `report` of the motors as they now are. A motor that the plan asked to switch has no clock
+// to keep if the next report shows it unavailable.
 // allow(slow-guard): checking a plan only goes through the names of its own motors.
 pub fn Pond.cancel(edit self, take plan: Plan) {
   require @is_waiting_for(plan)
 
   claim not @has_open_plan and @reported_at == old @reported_at and identical(@motors, old @motors)
+  claim every name: Text {
+    @may_be_switched(name) == ((old plan.start).has(name) or (old plan.stop).has(name))
+  }
 
   Plan { .. } = take plan
   @has_open_plan = false
@@ -672,8 +701,13 @@ pub spec fn Pond.starts_all_it_may(self, plan: Plan) -> Bool {
   }
 }
 
+// The latest plan asked to switch this motor, and there's been no `confirm` or report since.
+pub spec fn Pond.may_be_switched(self, name: Text) -> Bool {
+  @planned_start.has(name) or @planned_stop.has(name)
+}
+
 // The motor's record from just before its latest dropout. It's none if the motor has never dropped
-// out, or the pond has no dropout time.
+// out, if a cancelled plan may have just switched it, or if the pond has no dropout time.
 pub spec fn Pond.clock_to_keep(self, name: Text) -> Motor? { @before_dropout.get(name) }
 
 // What a motor's rest or run is counted from, once it's been reported in this state.
@@ -715,7 +749,7 @@ spec fn Pond.has_recorded_motor(
     and recorded.since == before.clock_for(name, recorded.state, at)
     and @clock_to_keep(name)
       == if @dropout_time > 0s and recorded.state == :unavailable and motor.state != :unavailable {
-        motor
+        if before.may_be_switched(name) { none } else { motor }
       } else {
         before.clock_to_keep(name)
       }

@@ -61,7 +61,7 @@ fn Logbook.matches(self, motor: Motor) -> Bool {
 pub fn motor_is_protected(edit pond: Pond, watched: Aerator, steps: [Step]) -> Bool {
   // This is how `Pond.new` leaves it.
   require not pond.has_open_plan, pond.motors.get(watched.name) == Motor(watched)
-  proved require pond.clock_to_keep(watched.name) is none
+  proved require pond.clock_to_keep(watched.name) is none and not pond.may_be_switched(watched.name)
 
   claim result
 
@@ -74,7 +74,9 @@ pub fn motor_is_protected(edit pond: Pond, watched: Aerator, steps: [Step]) -> B
       and motor.min_rest == watched.min_rest
       and log.matches(motor)
     invariant log.switched_at <= log.counted_from <= pond.reported_at
+    invariant log.may_be_switched == pond.may_be_switched(name)
     invariant if log.state is not :unavailable { log.last_seen == log.state }
+    invariant if log.state is :unavailable { not log.may_be_switched }
     invariant if log.state is :unavailable and log.dropout_time > 0s {
       if pond.clock_to_keep(name) is some(kept) {
         log.last_seen == kept.state and kept.since == log.counted_from
@@ -92,11 +94,14 @@ pub fn motor_is_protected(edit pond: Pond, watched: Aerator, steps: [Step]) -> B
       :plan(status, forecast, ending) => {
         plan = pond.plan(status, () => forecast) catch _ { continue }
         log.write(status.motors[name], status.at)
+        prove log.matches(pond.motors[name])
         starts = plan.start.has(name)
         stops = plan.stop.has(name)
         elapsed = min(status.at - log.counted_from, status.at - log.switched_at)
         has_rested = log.state is :stopped and elapsed >= watched.min_rest
         has_run = log.state is :running and elapsed >= watched.min_run
+        prove if starts { has_rested }
+        prove if stops { has_run }
 
         match ending {
           :confirm(at) => {
