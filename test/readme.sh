@@ -40,43 +40,83 @@ END
 
 stet test "$folder/main.stet" || exit 1
 
-# The example says that it rides out one missed round, but not two. The paddle's rest is 10m.
-mkdir "$folder/dropping"
-sed 's|motors = read_motors()|motors = Link.motors()|' "$folder/main.stet" \
-  > "$folder/dropping/main.stet"
-cat >> "$folder/dropping/main.stet" <<'END'
+# From here, a farm that follows a script takes the place of the example's stubs.
+mkdir "$folder/farm"
+sed '/^\/\/ Read your own/,$d' "$folder/main.stet" > "$folder/farm/main.stet"
+cat >> "$folder/farm/main.stet" <<'END'
+port Farm {
+  begin_round()
+  motors() -> Map<Text, MotorState>
+  oxygen() -> Oxygen?
+}
 
-port Link { motors() -> Map<Text, MotorState> }
+fn read_motors() -> Map<Text, MotorState> { Farm.motors() }
 
-type Radio { misses: Int, round: Int = 0 }
+fn read_probe() -> Oxygen? { Farm.oxygen() }
 
-default Link = Radio { misses: 0 }
+fn probe_was_serviced() -> Bool {
+  Console.print("round")
+  Farm.begin_round()
+  false
+}
 
-Radio is Link {
-  fn motors(edit self) -> Map<Text, MotorState> {
-    paddle: MotorState = if 1 <= @round <= @misses { :unavailable } else { :stopped }
-    @round += 1
-    Map.of_pairs([("paddle", paddle), ("jet", :unavailable)])
+fn fetch_forecast() -> Forecast? { none }
+
+type Name = paddle | jet
+
+data Round { oxygen: Oxygen? = 3.5, away: List<Name> = [] }
+
+type ScriptedFarm { rounds: List<Round>, now: Int = -1 }
+
+default Farm = ScriptedFarm { rounds: [] }
+
+ScriptedFarm is Farm {
+  fn begin_round(edit self) { @now += 1 }
+
+  fn motors(self) -> Map<Text, MotorState> {
+    var states = Map<Text, MotorState>()
+    for motor in Name.all {
+      states[motor.name] = if @rounds[@now].away.has(motor) { :unavailable } else { :stopped }
+    }
+
+    states
   }
+
+  fn oxygen(self) -> Oxygen? { @rounds[@now].oxygen }
 }
 END
 
-cat > "$folder/dropping/main.tests" <<'END'
+cat > "$folder/farm/main.tests" <<'END'
 import system { FakeLog, FakeStdout }
 import tasks
 
-test "the example rides out one missed round, but not two" {
-  misses = each(1, 2)
+// Runs the example for as long as these rounds should take, and returns the lines of each.
+fn run(rounds: [Round]) -> List<List<Text>> {
   var stdout = FakeStdout.new()
-  _ = tasks.within(21m, () => {
-    with Console = edit stdout, Log = FakeLog.new(), Link = Radio { misses } { main() }
+  _ = tasks.within(rounds.size * 5m - 1m, () => {
+    with Console = edit stdout, Log = FakeLog.new(), Farm = ScriptedFarm { rounds } { main() }
   })
 
-  expect stdout.out.utf8_lossy().contains("start paddle") == (misses == 1)
+  var printed = List<List<Text>>()
+  for line in stdout.out.utf8_lossy().lines() {
+    if line == "round" { printed.push([]) } else { printed[printed.size - 1].push(line) }
+  }
+
+  printed
+}
+
+// The paddle's rest is 10m.
+test "the example rides out one missed round, but not two" {
+  misses = each(1, 2)
+  printed = run(List.filled_by(5, i => {
+    Round { away: if 1 <= i <= misses { [:paddle, :jet] } else { [:jet] } }
+  }))
+
+  expect printed.any(lines => lines.has("start paddle")) == (misses == 1)
 }
 END
 
-stet test "$folder/dropping/main.stet" || exit 1
+stet test "$folder/farm/main.stet" || exit 1
 
 # A real forecast comes over the network, so that has to compile where the example says to ask.
 mkdir "$folder/online"
