@@ -13,18 +13,20 @@ type Site {
   oxygen: MgPerLiter,
   uptake: MgPerLiter,  // What the fish and algae use in five minutes of darkness.
   motors: Map<Text, MotorState>,
-  jammed: Text? = none,
+  jammed: Text? = none,           // This motor trips when it's switched, and is then unavailable.
+  dead_relays: List<Text> = [],   // These motors just stay as they are.
   frozen_at: MgPerLiter? = none,  // What the probe reads, if it has frozen.
   probe_light: Bool = false,
   critical_light: Bool = false,
 }
 
-type Jammed { aerator: Text }
+type SwitchFailed { aerator: Text }
 
 fn Site.switch(edit self, aerator: Str, state: MotorState) {
+  if @dead_relays.has(aerator) { fail SwitchFailed { aerator } }
   if @jammed == aerator {
     @motors[aerator] = :unavailable
-    fail Jammed { aerator }
+    fail SwitchFailed { aerator }
   }
 
   @motors[aerator] = state

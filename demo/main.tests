@@ -25,3 +25,45 @@ test "the ponds get through the night, and a frozen probe is caught" {
     "08:30:00 north 7.07 mg/L: stopped paddle 2 (high_oxygen)",
   ]
 }
+
+const paddles: List<Text> = ["paddle 1", "paddle 2", "paddle 3"]
+
+fn south_site(oxygen: MgPerLiter, state: MotorState) -> Site {
+  Site { name: "south", oxygen, uptake: 0.05, motors: Map.of(paddles, name => (name, state)) }
+}
+
+fn south_pond() -> Pond {
+  Pond(
+    "south",
+    Thresholds { critical: 2, low: 4, high: 7 },
+    EarlyStart { max_wind: 2, min_temperature: 24, aerators: 1, below: 6 },
+    paddles.map(name => Aerator { name, min_run: 20m, min_rest: 10m }),
+    ProbeWatch(jump: 1, band: 0.02, stuck_time: 60m, grace: 15m),
+  )
+}
+
+fn after_dusk(elapsed: Duration) -> MonotonicTime { MonotonicTime.distant_past() + 20h + elapsed }
+
+// Runs the round that's this long after 20:00, and returns the alarms that it raised.
+fn alarms_at(edit pond: Pond, edit site: Site, elapsed: Duration) -> List<Text> {
+  dusk = Moment.epoch() + 20h
+  tonight = Forecast { dusk, dawn: dusk + 10h, wind: 0.5, temperature: 27 }
+  var stdout = FakeStdout.new()
+  with Console = edit stdout {
+    control(edit pond, edit site, after_dusk(elapsed), dusk + elapsed, tonight)
+  }
+
+  stdout.out.utf8_lossy().lines().filter_map(line => line.cut_text("ALARM, ").1.map(s => copy s))
+}
+
+test "a dead relay doesn't keep the good motors off" {
+  var pond = south_pond(), site = Site { ..south_site(1.5, :stopped), dead_relays: ["paddle 1"] }
+  for elapsed in [0m, 5m] {
+    _ = alarms_at(edit pond, edit site, elapsed)
+    site.pass_five_minutes(is_dark: true)
+  }
+
+  alarms = alarms_at(edit pond, edit site, 10m)
+  expect site.motors.values() == [:stopped, :running, :running]
+  expect alarms == ["paddle 1 didn't start"]
+}

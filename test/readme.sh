@@ -48,11 +48,22 @@ port Farm {
   begin_round()
   motors() -> Map<Text, MotorState>
   oxygen() -> Oxygen?
+  switch(name: Str, state: MotorState) -> Bool
 }
 
 fn read_motors() -> Map<Text, MotorState> { Farm.motors() }
 
 fn read_probe() -> Oxygen? { Farm.oxygen() }
+
+fn start_motor(name: Str) -> Bool {
+  Console.print("start {name}")
+  Farm.switch(name, :running)
+}
+
+fn stop_motor(name: Str) -> Bool {
+  Console.print("stop {name}")
+  Farm.switch(name, :stopped)
+}
 
 fn probe_was_serviced() -> Bool {
   Console.print("round")
@@ -64,9 +75,9 @@ fn fetch_forecast() -> Forecast? { none }
 
 type Name = paddle | jet
 
-data Round { oxygen: Oxygen? = 3.5, away: List<Name> = [] }
+data Round { oxygen: Oxygen? = 3.5, away: List<Name> = [], dead_relays: List<Name> = [] }
 
-type ScriptedFarm { rounds: List<Round>, now: Int = -1 }
+type ScriptedFarm { rounds: List<Round>, now: Int = -1, states: Map<Text, MotorState> = Map() }
 
 default Farm = ScriptedFarm { rounds: [] }
 
@@ -76,13 +87,20 @@ ScriptedFarm is Farm {
   fn motors(self) -> Map<Text, MotorState> {
     var states = Map<Text, MotorState>()
     for motor in Name.all {
-      states[motor.name] = if @rounds[@now].away.has(motor) { :unavailable } else { :stopped }
+      is_away = @rounds[@now].away.has(motor)
+      states[motor.name] = if is_away { :unavailable } else { @states.get(motor.name) else :stopped }
     }
 
     states
   }
 
   fn oxygen(self) -> Oxygen? { @rounds[@now].oxygen }
+
+  fn switch(edit self, name: Str, state: MotorState) -> Bool {
+    if @rounds[@now].dead_relays.any(motor => motor.name == name) { return false }
+    @states[name] = state
+    true
+  }
 }
 END
 
@@ -113,6 +131,13 @@ test "the example rides out one missed round, but not two" {
   }))
 
   expect printed.any(lines => lines.has("start paddle")) == (misses == 1)
+}
+
+test "a dead relay doesn't keep the good motor off" {
+  critical = Round { oxygen: 1.5, dead_relays: [:paddle] }
+  printed = run([Round { ..critical, away: [:jet] }, critical, critical])
+  expect printed[2].has("start jet")
+  expect printed[2].has("alarm: paddle didn't start")
 }
 END
 
