@@ -67,3 +67,29 @@ test "a dead relay doesn't keep the good motors off" {
   expect site.motors.values() == [:stopped, :running, :running]
   expect alarms == ["paddle 1 didn't start"]
 }
+
+type Condition = sound | dead_relay | unavailable
+
+test "whichever switches fail, the rest are made, and the alarms and the record are true" {
+  (oxygen, before, after, verb) = each<(MgPerLiter, MotorState, MotorState, Text)>(
+    (1.5, :stopped, :running, "start"),
+    (8, :running, :stopped, "stop"),
+  )
+
+  conditions = Map.of(paddles, name => (name, each(Condition.all)))
+  dead_relays = paddles.filter(name => conditions[name] == :dead_relay)
+  away = paddles.filter(name => conditions[name] == :unavailable)
+  var pond = south_pond(), site = Site { ..south_site(oxygen, before), dead_relays }
+  for name in away { site.motors[name] = :unavailable }
+  pond.report(site.motors, after_dusk(0m))
+
+  alarms = alarms_at(edit pond, edit site, 20m)
+  for name, condition in conditions {
+    expect (site.motors[name] == after) == (condition == :sound)
+    expect alarms.has("{name} didn't {verb}") == (condition == :dead_relay)
+    expect pond.motors[name].state == site.motors[name]
+  }
+
+  is_short = verb == "start" and not away.is_empty()
+  expect alarms.any(alarm => alarm.starts_with("short of {away.size} ")) == is_short
+}

@@ -139,6 +139,29 @@ test "a dead relay doesn't keep the good motor off" {
   expect printed[2].has("start jet")
   expect printed[2].has("alarm: paddle didn't start")
 }
+
+// With no reading, both motors are asked to start at 10m. The first reading stops them at 35m.
+test "whichever switches fail, each is tried, named and tried again in the next round" {
+  dead_relays = Name.all.filter(_ => each(false, true))
+  (at, verb) = each((2, "start"), (7, "stop"))
+  var rounds = List.filled_by(9, i => Round { oxygen: if i < 7 { none } else { 8 } })
+  rounds[0].away = [:jet]
+  rounds[at].dead_relays = dead_relays
+
+  printed = run(rounds)
+  for motor in Name.all {
+    expect printed[at].has("{verb} {motor.name}")
+    expect printed[at].has("alarm: {motor.name} didn't {verb}") == dead_relays.has(motor)
+    expect printed[at + 1].has("{verb} {motor.name}") == dead_relays.has(motor)
+  }
+}
+
+// The jet's run is 5m, so it can only be stopped at 15m if its start was reported at 10m.
+test "the example reports what it did of a plan that it cancels" {
+  blind = Round { oxygen: none, dead_relays: [:paddle] }
+  printed = run([Round { ..blind, away: [:jet] }, blind, blind, Round { oxygen: 8 }])
+  expect printed[3] == ["stop jet"]
+}
 END
 
 stet test "$folder/farm/main.stet" || exit 1
