@@ -36,14 +36,30 @@ fn main() {
 
     // A motor's rest counts from its first report, so the first round starts nothing.
     plan = pond.plan(status, () => forecast)
-    for name in plan.start { Console.print("start {name}") }
-    for name in plan.stop { Console.print("stop {name}") }
     if plan.shortfall > 0 { Console.print("alarm: short of {plan.shortfall}") }
     if plan.probe_alarm { Console.print("alarm: the probe's reading is {plan.verdict.name}") }
     if plan.critical_alarm { Console.print("alarm: oxygen is critical") }
 
-    // allow(slow-guard): checking a plan only goes through the names of its own motors.
-    pond.confirm(take plan, Clock.monotonic())
+    // Try every switch, so that one dead relay can't keep the good motors off.
+    var faults = List<Text>()
+    for name in plan.start {
+      if not start_motor(name) { faults.push("{name} didn't start") }
+    }
+
+    for name in plan.stop {
+      if not stop_motor(name) { faults.push("{name} didn't stop") }
+    }
+
+    for fault in faults { Console.print("alarm: {fault}") }
+    if faults.is_empty() {
+      // allow(slow-guard): checking a plan only goes through the names of its own motors.
+      pond.confirm(take plan, Clock.monotonic())
+    } else {
+      // allow(slow-guard): the same goes for cancelling one.
+      pond.cancel(take plan)
+      motors_now = read_motors()
+      pond.report(motors_now, Clock.monotonic())
+    }
 
     // A lookup can't use the network, so fetch between rounds, where no start has to wait for it.
     forecast = fetch_forecast() else forecast
@@ -58,6 +74,17 @@ fn read_motors() -> Map<Text, MotorState> {
 
 fn read_probe() -> Oxygen? { Oxygen.of(try MgPerLiter.from_float(3.5, :half_even)) }
 
+// Switch your own relays in these two, and return false if the motor didn't switch.
+fn start_motor(name: Str) -> Bool {
+  Console.print("start {name}")
+  true
+}
+
+fn stop_motor(name: Str) -> Bool {
+  Console.print("stop {name}")
+  true
+}
+
 // Return true once, when someone has checked the probe and put it back in the water.
 fn probe_was_serviced() -> Bool { false }
 
@@ -71,7 +98,7 @@ fn fetch_forecast() -> Forecast? { none }
 |-|-|
 | `pond.plan(status, lookup)` | Records the motors' states, and returns a `Plan` with `start`, `stop`, a `reason`, a `shortfall`, a `verdict` on the reading, a `probe_alarm` and a `critical_alarm`. Raise an alarm on a shortfall too, since the pond needs that many more aerators than can start. |
 | `pond.confirm(take plan, at)` | Records that the whole plan was carried out. Read the clock after the last switch. |
-| `pond.cancel(take plan)` | Drops the plan. If you carried out part of it, call `report` next, before you undo any of it. A run that's never reported earns the motor no rest. |
+| `pond.cancel(take plan)` | Drops the plan. If a switch fails, try all the others before you cancel, or one dead relay can keep the good motors off. If you tried any of it, call `report` next, before you undo any of it. A run that's never reported earns the motor no rest. |
 | `pond.report(motors, at)` | Records the motors' states without making a plan. |
 | `pond.probe_serviced()` | Forgets the believed readings, the stretch and the stuck level, and changes nothing else. Call it at any time, even while a plan is open. |
 

@@ -20,16 +20,11 @@ type Site {
   critical_light: Bool = false,
 }
 
-type SwitchFailed { aerator: Text }
-
-fn Site.switch(edit self, aerator: Str, state: MotorState) {
-  if @dead_relays.has(aerator) { fail SwitchFailed { aerator } }
-  if @jammed == aerator {
-    @motors[aerator] = :unavailable
-    fail SwitchFailed { aerator }
-  }
-
-  @motors[aerator] = state
+// Returns false if the motor didn't switch.
+fn Site.switch(edit self, aerator: Str, state: MotorState) -> Bool {
+  if @dead_relays.has(aerator) { return false }
+  @motors[aerator] = if @jammed == aerator { :unavailable } else { state }
+  @motors[aerator] == state
 }
 
 // A plan raises an alarm for as long as its cause lasts, so this prints only the changes.
@@ -80,30 +75,36 @@ fn control(
 
   // The alarms hold even if the plan has to be cancelled.
   site.show_alarms(plan, label)
-
-  {
-    for name in plan.start { site.switch(name, :running) }
-    for name in plan.stop { site.switch(name, :stopped) }
-  } catch e {
-    Console.print("{label}: {e.aerator} is jammed, so the plan is cancelled")
-    pond.cancel(take plan)
-    pond.report(site.motors, at)
-    return
-  }
-
-  for name in plan.start {
-    Console.print("{label}: started {name} ({plan.reason.name})")
-  }
-
-  for name in plan.stop {
-    Console.print("{label}: stopped {name} ({plan.reason.name})")
-  }
-
   if plan.shortfall > 0 {
     Console.print("{label}: ALARM, short of {plan.shortfall.with_noun("aerator", "aerators")}")
   }
 
-  pond.confirm(take plan, at)
+  // Every switch is tried, so that one dead relay can't keep the good motors off.
+  var is_done = true
+  for name in plan.start {
+    if site.switch(name, :running) {
+      Console.print("{label}: started {name} ({plan.reason.name})")
+    } else {
+      Console.print("{label}: ALARM, {name} didn't start")
+      is_done = false
+    }
+  }
+
+  for name in plan.stop {
+    if site.switch(name, :stopped) {
+      Console.print("{label}: stopped {name} ({plan.reason.name})")
+    } else {
+      Console.print("{label}: ALARM, {name} didn't stop")
+      is_done = false
+    }
+  }
+
+  if is_done {
+    pond.confirm(take plan, at)
+  } else {
+    pond.cancel(take plan)
+    pond.report(site.motors, at)
+  }
 }
 
 fn main() {

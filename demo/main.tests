@@ -9,7 +9,7 @@ test "the ponds get through the night, and a frozen probe is caught" {
     "21:10:00 east 6.50 mg/L: started paddle 1 (no_reading)",
     "21:10:00 east 6.50 mg/L: started paddle 2 (no_reading)",
     "21:10:00 east 6.50 mg/L: started paddle 3 (no_reading)",
-    "21:45:00 south 5.95 mg/L: paddle 1 is jammed, so the plan is cancelled",
+    "21:45:00 south 5.95 mg/L: ALARM, paddle 1 didn't start",
     "21:50:00 south 5.90 mg/L: started paddle 2 (calm_warm_night)",
     "22:10:00 north 5.92 mg/L: started paddle 1 (calm_warm_night)",
     "23:00:00 east: the probe is serviced",
