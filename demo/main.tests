@@ -93,3 +93,13 @@ test "whichever switches fail, the rest are made, and the alarms and the record 
   is_short = verb == "start" and not away.is_empty()
   expect alarms.any(alarm => alarm.starts_with("short of {away.size} ")) == is_short
 }
+
+test "a bad report raises an alarm, and the next round goes on" {
+  var pond = south_pond(), site = south_site(3.5, :stopped)
+  expect alarms_at(edit pond, edit site, 0m) == ["short of 1 aerator"]
+  _ = site.motors.swap_remove("paddle 3")
+  expect alarms_at(edit pond, edit site, 5m) == ["the report doesn't give the state of paddle 3"]
+  site.motors["paddle 3"] = :stopped
+  expect alarms_at(edit pond, edit site, 10m) == []
+  expect site.motors["paddle 1"] == :running
+}

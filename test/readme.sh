@@ -75,7 +75,12 @@ fn fetch_forecast() -> Forecast? { none }
 
 type Name = paddle | jet
 
-data Round { oxygen: Oxygen? = 3.5, away: List<Name> = [], dead_relays: List<Name> = [] }
+data Round {
+  oxygen: Oxygen? = 3.5,
+  away: List<Name> = [],
+  dead_relays: List<Name> = [],
+  left_out: Name? = none,
+}
 
 type ScriptedFarm { rounds: List<Round>, now: Int = -1, states: Map<Text, MotorState> = Map() }
 
@@ -87,6 +92,7 @@ ScriptedFarm is Farm {
   fn motors(self) -> Map<Text, MotorState> {
     var states = Map<Text, MotorState>()
     for motor in Name.all {
+      if @rounds[@now].left_out == motor { continue }
       is_away = @rounds[@now].away.has(motor)
       states[motor.name] = if is_away { :unavailable } else { @states.get(motor.name) else :stopped }
     }
@@ -161,6 +167,12 @@ test "the example reports what it did of a plan that it cancels" {
   blind = Round { oxygen: none, dead_relays: [:paddle] }
   printed = run([Round { ..blind, away: [:jet] }, blind, blind, Round { oxygen: 8 }])
   expect printed[3] == ["stop jet"]
+}
+
+test "a bad report raises an alarm, and the next round goes on" {
+  printed = run([Round {}, Round { left_out: :jet }, Round {}])
+  expect printed[1] == ["alarm: the report doesn't give the state of jet"]
+  expect printed[2] == ["start paddle"]
 }
 END
 
