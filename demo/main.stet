@@ -68,6 +68,9 @@ fn control(
   wall_clock: Moment,
   tonight: Forecast,
 ) {
+  // A failure would end the program, and leave every pond unwatched.
+  claim succeeds
+
   reading = site.frozen_at else site.oxygen
   status = Status { oxygen: Oxygen.of(reading), motors: site.motors, at, wall_clock }
   plan = pond.plan(status, () => tonight)

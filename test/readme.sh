@@ -75,14 +75,24 @@ fn fetch_forecast() -> Forecast? { none }
 
 type Name = paddle | jet
 
+type Flaw = left_out(Name) | unknown_motor
+
 data Round {
   oxygen: Oxygen? = 3.5,
   away: List<Name> = [],
   dead_relays: List<Name> = [],
-  left_out: Name? = none,
+
+  // What's wrong with the motors' states. A late flaw only shows once a switch has failed.
+  flaw: Flaw? = none,
+  is_flaw_late: Bool = false,
 }
 
-type ScriptedFarm { rounds: List<Round>, now: Int = -1, states: Map<Text, MotorState> = Map() }
+type ScriptedFarm {
+  rounds: List<Round>,
+  now: Int = -1,
+  failed_in: Int? = none,
+  states: Map<Text, MotorState> = Map(),
+}
 
 default Farm = ScriptedFarm { rounds: [] }
 
@@ -90,9 +100,11 @@ ScriptedFarm is Farm {
   fn begin_round(edit self) { @now += 1 }
 
   fn motors(self) -> Map<Text, MotorState> {
+    flaw = if @rounds[@now].is_flaw_late and @failed_in != @now { none } else { @rounds[@now].flaw }
     var states = Map<Text, MotorState>()
+    if flaw is some(:unknown_motor) { states["pump"] = :stopped }
     for motor in Name.all {
-      if @rounds[@now].left_out == motor { continue }
+      if flaw == Flaw.left_out(motor) { continue }
       is_away = @rounds[@now].away.has(motor)
       states[motor.name] = if is_away { :unavailable } else { @states.get(motor.name) else :stopped }
     }
@@ -103,7 +115,11 @@ ScriptedFarm is Farm {
   fn oxygen(self) -> Oxygen? { @rounds[@now].oxygen }
 
   fn switch(edit self, name: Str, state: MotorState) -> Bool {
-    if @rounds[@now].dead_relays.any(motor => motor.name == name) { return false }
+    if @rounds[@now].dead_relays.any(motor => motor.name == name) {
+      @failed_in = @now
+      return false
+    }
+
     @states[name] = state
     true
   }
@@ -170,9 +186,28 @@ test "the example reports what it did of a plan that it cancels" {
 }
 
 test "a bad report raises an alarm, and the next round goes on" {
-  printed = run([Round {}, Round { left_out: :jet }, Round {}])
+  printed = run([Round {}, Round { flaw: :left_out(:jet) }, Round {}])
   expect printed[1] == ["alarm: the report doesn't give the state of jet"]
   expect printed[2] == ["start paddle"]
+}
+
+// Two good rounds come first, so that the motors are rested.
+test "whatever goes wrong, every round is run on time, and says why a report was refused" (
+  script: List<Round>,
+) {
+  rounds = [Round { oxygen: 5 }, Round { oxygen: 5 }] + script
+  printed = run(rounds)
+  expect printed.size == rounds.size
+  for i, round in rounds {
+    flaw = round.flaw else continue
+    reason = match flaw {
+      :left_out(motor) => "the report doesn't give the state of {motor.name}"
+      :unknown_motor => "the pond has no aerator named pump"
+    }
+
+    is_shown = not round.is_flaw_late or printed[i].any(line => line.contains("didn't"))
+    expect printed[i].has("alarm: {reason}") == is_shown
+  }
 }
 END
 
