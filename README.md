@@ -27,43 +27,49 @@ fn main() {
 
   var forecast: Forecast? = none
   loop {
-    // Ask before you read the probe, since the next reading is then believed, whatever it is.
-    if probe_was_serviced() { pond.probe_serviced() }
-
-    // Read the clock after the motors, so that no rest or run is counted from before it began.
-    motors = read_motors()
-    status = Status { oxygen: read_probe(), motors, at: Clock.monotonic(), wall_clock: Clock.now() }
-
-    // A motor's rest counts from its first report, so the first round starts nothing.
-    plan = pond.plan(status, () => forecast)
-    if plan.shortfall > 0 { Console.print("alarm: short of {plan.shortfall}") }
-    if plan.probe_alarm { Console.print("alarm: the probe's reading is {plan.verdict.name}") }
-    if plan.critical_alarm { Console.print("alarm: oxygen is critical") }
-
-    // Try every switch, so that one dead relay can't keep the good motors off.
-    var faults = List<Text>()
-    for name in plan.start {
-      if not start_motor(name) { faults.push("{name} didn't start") }
-    }
-
-    for name in plan.stop {
-      if not stop_motor(name) { faults.push("{name} didn't stop") }
-    }
-
-    for fault in faults { Console.print("alarm: {fault}") }
-    if faults.is_empty() {
-      // allow(slow-guard): checking a plan only goes through the names of its own motors.
-      pond.confirm(take plan, Clock.monotonic())
-    } else {
-      // allow(slow-guard): the same goes for cancelling one.
-      pond.cancel(take plan)
-      motors_now = read_motors()
-      pond.report(motors_now, Clock.monotonic())
-    }
+    // A refused report mustn't end the loop, or the pond is unwatched from then on.
+    control(edit pond, forecast) catch e { Console.print("alarm: {e}") }
 
     // A lookup can't use the network, so fetch between rounds, where no start has to wait for it.
     forecast = fetch_forecast() else forecast
     if tasks.sleep(5m) is not :woke { return }
+  }
+}
+
+// One round for one pond.
+fn control(edit pond: Pond, forecast: Forecast?) {
+  // Ask before you read the probe, since the next reading is then believed, whatever it is.
+  if probe_was_serviced() { pond.probe_serviced() }
+
+  // Read the clock after the motors, so that no rest or run is counted from before it began.
+  motors = read_motors()
+  status = Status { oxygen: read_probe(), motors, at: Clock.monotonic(), wall_clock: Clock.now() }
+
+  // A motor's rest counts from its first report, so the first round starts nothing.
+  plan = pond.plan(status, () => forecast)
+  if plan.shortfall > 0 { Console.print("alarm: short of {plan.shortfall}") }
+  if plan.probe_alarm { Console.print("alarm: the probe's reading is {plan.verdict.name}") }
+  if plan.critical_alarm { Console.print("alarm: oxygen is critical") }
+
+  // Try every switch, so that one dead relay can't keep the good motors off.
+  var faults = List<Text>()
+  for name in plan.start {
+    if not start_motor(name) { faults.push("{name} didn't start") }
+  }
+
+  for name in plan.stop {
+    if not stop_motor(name) { faults.push("{name} didn't stop") }
+  }
+
+  for fault in faults { Console.print("alarm: {fault}") }
+  if faults.is_empty() {
+    // allow(slow-guard): checking a plan only goes through the names of its own motors.
+    pond.confirm(take plan, Clock.monotonic())
+  } else {
+    // allow(slow-guard): the same goes for cancelling one.
+    pond.cancel(take plan)
+    motors_now = read_motors()
+    pond.report(motors_now, Clock.monotonic())
   }
 }
 
@@ -200,7 +206,7 @@ Readings are timed by `status.at`. One counts even if its plan is cancelled, but
 **Where the proofs stop**
 - They go by what you tell the pond. They can't tell whether your reports, times or believed readings are true, or whether you switched what you confirmed.
 - A switch that no report shows gets no minimum rest or run, unless a cancelled plan asked for it and the motor is next reported unavailable. So a trip and a restart get none within any other dropout that's shorter than the dropout time.
-- A request that's refused gives no plan, so it starts nothing and raises no alarm, however low the oxygen is.
+- A request that's refused gives no plan, so it starts nothing and raises no alarm, however low the oxygen is. Raise one yourself, as the example does.
 - They cover a lookup that returns an answer or reads one from a port, whatever that answer is, but not one that panics or never returns.
 
 **The compiler refuses** a program that drops, copies, forges or edits a plan, ends one twice, copies a pond or edits its fields, builds a watch or a dropout time without its checks, or passes a lookup that switches or saves something. [test/misuse.sh](test/misuse.sh) tries each of those. A lookup can still print and log, so don't switch motors by printing from one.

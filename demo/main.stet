@@ -73,8 +73,11 @@ fn control(
 
   reading = site.frozen_at else site.oxygen
   status = Status { oxygen: Oxygen.of(reading), motors: site.motors, at, wall_clock }
-  plan = pond.plan(status, () => tonight)
   label = "{time.time_of_day(wall_clock)} {pond.name} {reading} mg/L"
+  plan = pond.plan(status, () => tonight) catch e {
+    Console.print("{label}: ALARM, {e}")
+    return
+  }
 
   // The alarms hold even if the plan has to be cancelled.
   site.show_alarms(plan, label)
@@ -106,7 +109,7 @@ fn control(
     pond.confirm(take plan, at)
   } else {
     pond.cancel(take plan)
-    pond.report(site.motors, at)
+    pond.report(site.motors, at) catch e { Console.print("{label}: ALARM, {e}") }
   }
 }
 
