@@ -49,6 +49,7 @@ port Farm {
   motors() -> Map<Text, MotorState>
   oxygen() -> Oxygen?
   switch(name: Str, state: MotorState) -> Bool
+  forecast() -> Forecast?
 }
 
 fn read_motors() -> Map<Text, MotorState> { Farm.motors() }
@@ -71,11 +72,21 @@ fn probe_was_serviced() -> Bool {
   false
 }
 
-fn fetch_forecast() -> Forecast? { none }
+fn fetch_forecast() -> Forecast? { Farm.forecast() }
 
 type Name = paddle | jet
 
 type Flaw = left_out(Name) | unknown_motor
+
+// These are minutes from the first round. The day between two nights is short, to fit in a test.
+table Night | dusk: Int | dawn: Int {
+  last      | -1680     | -1080
+  tonight   | -240      | 32
+  next      | 42        | 600
+}
+
+// Every night is warm.
+data Weather { night: Night, is_calm: Bool = true }
 
 data Round {
   oxygen: Oxygen? = 3.5,
@@ -85,10 +96,14 @@ data Round {
   // What's wrong with the motors' states. A late flaw only shows once a switch has failed.
   flaw: Flaw? = none,
   is_flaw_late: Bool = false,
+
+  // What the fetch at the end of the round gives.
+  weather: Weather? = none,
 }
 
 type ScriptedFarm {
   rounds: List<Round>,
+  began: Moment = Moment.epoch(),
   now: Int = -1,
   failed_in: Int? = none,
   states: Map<Text, MotorState> = Map(),
@@ -123,6 +138,16 @@ ScriptedFarm is Farm {
     @states[name] = state
     true
   }
+
+  fn forecast(self) -> Forecast? {
+    Weather { night, is_calm } = try @rounds[@now].weather
+    Forecast {
+      dusk: @began + night.dusk * 1m,
+      dawn: @began + night.dawn * 1m,
+      wind: if is_calm { 0.5 } else { 8 },
+      temperature: 27,
+    }
+  }
 }
 END
 
@@ -133,8 +158,9 @@ import tasks
 // Runs the example for as long as these rounds should take, and returns the lines of each.
 fn run(rounds: [Round]) -> List<List<Text>> {
   var stdout = FakeStdout.new()
+  var farm = ScriptedFarm { rounds, began: Clock.now() }
   _ = tasks.within(rounds.size * 5m - 1m, () => {
-    with Console = edit stdout, Log = FakeLog.new(), Farm = ScriptedFarm { rounds } { main() }
+    with Console = edit stdout, Log = FakeLog.new(), Farm = edit farm { main() }
   })
 
   var printed = List<List<Text>>()
@@ -208,6 +234,24 @@ test "whatever goes wrong, every round is run on time, and says why a report was
     is_shown = not round.is_flaw_late or printed[i].any(line => line.contains("didn't"))
     expect printed[i].has("alarm: {reason}") == is_shown
   }
+}
+
+// The probe reads 6.5 while these are fetched, one in each round. Returns the next round's lines,
+// for a reading of 5.
+fn after_fetching(fetches: List<Weather?>) -> List<Text> {
+  rounds = fetches.map(weather => Round { oxygen: 6.5, weather }) + [Round { oxygen: 5 }]
+  run(rounds)[fetches.size]
+}
+
+const calm_tonight = Weather { night: :tonight }
+const calm_next = Weather { night: :next }
+
+test "the next night's forecast doesn't replace tonight's" {
+  expect after_fetching([calm_tonight, calm_next, calm_next]) == ["start paddle"]
+}
+
+test "a newer forecast for tonight replaces the first" {
+  expect after_fetching([calm_tonight, calm_next, Weather { night: :tonight, is_calm: false }]) == []
 }
 END
 
