@@ -253,6 +253,21 @@ test "the next night's forecast doesn't replace tonight's" {
 test "a newer forecast for tonight replaces the first" {
   expect after_fetching([calm_tonight, calm_next, Weather { night: :tonight, is_calm: false }]) == []
 }
+
+test "whatever else is fetched, a night goes by the latest forecast for it" (
+  fetches: [Weather?; 5],
+) {
+  latest = fetches.filter_map(weather => weather).last_where(weather => weather.night == :tonight)
+  expect after_fetching(fetches) == if latest == calm_tonight { ["start paddle"] } else { [] }
+}
+
+// Dawn is at 32m, so the last two fetches are by day, and the reading of 5 is after dusk.
+test "once a night is over, the latest forecast for the next one is kept" {
+  (first, second) = (each(false, true), each(false, true))
+  by_day = [first, second].map(is_calm => Weather { night: :next, is_calm })
+  fetches = List.filled_by<Weather?>(9, i => if i < 7 { calm_tonight } else { by_day[i - 7] })
+  expect after_fetching(fetches) == if second { ["start paddle"] } else { [] }
+}
 END
 
 stet test "$folder/farm/main.stet" || exit 1
