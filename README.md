@@ -31,9 +31,17 @@ fn main() {
     control(edit pond, forecast) catch e { Console.print("alarm: {e}") }
 
     // A lookup can't use the network, so fetch between rounds, where no start has to wait for it.
-    forecast = fetch_forecast() else forecast
+    // After midnight, a service may give the coming evening's, which mustn't replace tonight's.
+    if fetch_forecast() is some(fetched) and (is_under_way(fetched) or not is_under_way(forecast)) {
+      forecast = fetched
+    }
+
     if tasks.sleep(5m) is not :woke { return }
   }
+}
+
+fn is_under_way(forecast: Forecast?) -> Bool {
+  forecast is some(night) and night.dusk <= Clock.now() < night.dawn
 }
 
 // One round for one pond.
@@ -123,6 +131,8 @@ Oxygen here is the believed reading, or the stand-in for one that isn't believed
 | At or below `critical`, or no reading | Calls for every aerator. |
 
 **The forecast rule.** From the forecast's dusk until its dawn, if the wind is at most `max_wind` and the temperature is at least `min_temperature`, a reading under `below` calls for `aerators` motors. Your lookup is asked only if that's more than are running, and more than the reading calls for. So it's never asked at or below `critical`.
+
+**Give the forecast for the night that's under way,** or by day for the next one. Its `dawn` is the one after its `dusk`, so don't pair one calendar day's sunset and sunrise. Any other forecast starts nothing, and the plan shows no sign of it. After midnight, a weather service may already give the coming evening's, so keep tonight's until its dawn, as the example does.
 
 **Leave a gap between `below` and `high`.** They may be equal, but on such a night readings of 6.99 and 7.01 around a `high` of 7 then switch motors as often as their minimum times allow.
 
@@ -221,6 +231,6 @@ Tests set off the first three.
 
 **Not checked:** that each real pond has just one `Pond`, with a name of its own. Two `Pond`s for one real pond would each allow switches that the other didn't know of. Two that share a name can't tell their plans apart if those have the same time and switches.
 
-**Only tested:** which error `Pond`, `ProbeWatch` or `plan` gives when it refuses, and which numbers `Oxygen.of` accepts. The tests also compare ponds, with and without a watch and a dropout time, with a plain model, over generated runs, and [test/readme.sh](test/readme.sh) runs the example above.
+**Only tested:** which error `Pond`, `ProbeWatch` or `plan` gives when it refuses, and which numbers `Oxygen.of` accepts. The tests also compare ponds, with and without a watch and a dropout time, with a plain model, over generated runs, and [test/readme.sh](test/readme.sh) runs the example above with dead relays, bad reports and forecasts for the wrong night.
 
 To check all of this, run `stet prove --thorough` and then `stet test --thorough --scripts`.

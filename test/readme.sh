@@ -120,8 +120,8 @@ ScriptedFarm is Farm {
     if flaw is some(:unknown_motor) { states["pump"] = :stopped }
     for motor in Name.all {
       if flaw == Flaw.left_out(motor) { continue }
-      is_away = @rounds[@now].away.has(motor)
-      states[motor.name] = if is_away { :unavailable } else { @states.get(motor.name) else :stopped }
+      state = @states.get(motor.name) else :stopped
+      states[motor.name] = if @rounds[@now].away.has(motor) { :unavailable } else { state }
     }
 
     states
@@ -251,7 +251,8 @@ test "the next night's forecast doesn't replace tonight's" {
 }
 
 test "a newer forecast for tonight replaces the first" {
-  expect after_fetching([calm_tonight, calm_next, Weather { night: :tonight, is_calm: false }]) == []
+  windy_tonight = Weather { night: :tonight, is_calm: false }
+  expect after_fetching([calm_tonight, calm_next, windy_tonight]) == []
 }
 
 test "whatever else is fetched, a night goes by the latest forecast for it" (
