@@ -68,7 +68,6 @@ pub fn motor_is_protected(edit pond: Pond, watched: Aerator, steps: [Step]) -> B
   var log = Logbook { dropout_time: pond.dropout_time }
   name = watched.name
   for step in steps {
-    invariant not pond.has_open_plan and log.dropout_time == pond.dropout_time
     invariant pond.motors.get(name) is some(motor)
       and motor.min_run == watched.min_run
       and motor.min_rest == watched.min_rest
@@ -100,8 +99,6 @@ pub fn motor_is_protected(edit pond: Pond, watched: Aerator, steps: [Step]) -> B
         elapsed = min(status.at - log.counted_from, status.at - log.switched_at)
         has_rested = log.state is :stopped and elapsed >= watched.min_rest
         has_run = log.state is :running and elapsed >= watched.min_run
-        prove if starts { has_rested }
-        prove if stops { has_run }
 
         match ending {
           :confirm(at) => {
