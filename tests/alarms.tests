@@ -12,7 +12,7 @@ fn alarms_for(edit pond: Pond, oxygen: Oxygen?, at: MonotonicTime) -> Alarms {
 
 test "critical oxygen and a missing reading each raise their own alarm, whatever is running" {
   state = each(MotorState.all)
-  var pond = pond_with(state, state, state)
+  var pond = pond_with([state; 3])
   expect alarms_for(edit pond, 2.01, minute(60)) == Alarms {}
   expect alarms_for(edit pond, each(2, 0), minute(65)) == Alarms { critical: true }
   expect alarms_for(edit pond, none, minute(70)) == Alarms { probe: true }

@@ -1,19 +1,12 @@
-import ../aeration { Aerator, DropoutTime, MotorState, Oxygen, Pond, ProbeWatch, Status }
-import ./helpers { Outcome, carry_out, early_start, minute, no_forecast, status, thresholds }
-
-fn two_motor_pond(dropout_time: DropoutTime?, watch: ProbeWatch? = none) -> Pond {
-  aerators = ["a", "b"].map(name => Aerator { name, min_run: 20m, min_rest: 15m })
-  Pond("north", thresholds, early_start, aerators, watch, dropout_time)
+import ../aeration { DropoutTime, MotorState, Oxygen, Pond, Status }
+import ./helpers {
+  Outcome, Setup, carry_out, fully_equipped, minute, no_forecast, pond_with, states, status,
 }
 
-fn usual_pond() -> Pond { two_motor_pond(DropoutTime(10m)) }
-
-fn pair(a: MotorState, b: MotorState) -> Map<Text, MotorState> {
-  Map.of_pairs([("a", a), ("b", b)])
-}
+const unwatched = Setup { ..fully_equipped, watch: none }
 
 fn report_both(edit pond: Pond, state: MotorState, at: Int) {
-  pond.report(pair(state, state), minute(at))
+  pond.report(states([state; 2]), minute(at))
 }
 
 fn starts(start: List<Text>, shortfall: Int = 0) -> Outcome {
@@ -23,8 +16,7 @@ fn starts(start: List<Text>, shortfall: Int = 0) -> Outcome {
 fn stops(stop: List<Text>) -> Outcome { Outcome { reason: :high_oxygen, stop } }
 
 fn after_a_missed_round(dropout_time: DropoutTime?) -> Outcome {
-  var pond = two_motor_pond(dropout_time)
-  report_both(edit pond, :stopped, 0)
+  var pond = pond_with([:stopped; 2], minute(0), Setup { ..unwatched, dropout_time })
   report_both(edit pond, :unavailable, 5)
   report_both(edit pond, :stopped, 10)
   carry_out(edit pond, 1.5, minute(15))
@@ -40,11 +32,10 @@ test "a missed round restarts a rest if the dropout time is none or zero" {
 }
 
 test "a dropout that lasts the whole dropout time restarts a rest" {
-  var pond = usual_pond()
-  report_both(edit pond, :stopped, -60)
+  var pond = pond_with([:stopped; 2], minute(-60), unwatched)
   report_both(edit pond, :unavailable, 0)
   report_both(edit pond, :unavailable, 5)
-  pond.report(pair(:stopped, :unavailable), minute(9))
+  pond.report(states([:stopped, :unavailable]), minute(9))
   report_both(edit pond, :stopped, 10)
   expect carry_out(edit pond, 1.5, minute(10)) == starts(["a"], shortfall: 1)
   expect carry_out(edit pond, 1.5, minute(24)) == starts([], shortfall: 1)
@@ -52,27 +43,24 @@ test "a dropout that lasts the whole dropout time restarts a rest" {
 }
 
 test "a run goes on through a short dropout" {
-  var pond = usual_pond()
-  pond.report(pair(:running, :stopped), minute(0))
-  pond.report(pair(:unavailable, :stopped), minute(10))
-  pond.report(pair(:running, :stopped), minute(15))
+  var pond = pond_with([:running, :stopped], minute(0), unwatched)
+  pond.report(states([:unavailable, :stopped]), minute(10))
+  pond.report(states([:running, :stopped]), minute(15))
   expect carry_out(edit pond, 8, minute(19)) == stops([])
   expect carry_out(edit pond, 8, minute(20)) == stops(["a"])
 }
 
 test "while a motor is away, another stands in for it, and it isn't switched" {
-  var pond = usual_pond()
-  pond.report(pair(:running, :stopped), minute(-60))
-  pond.report(pair(:unavailable, :stopped), minute(0))
+  var pond = pond_with([:running, :stopped], minute(-60), unwatched)
+  pond.report(states([:unavailable, :stopped]), minute(0))
   expect carry_out(edit pond, 3, minute(0)) == starts(["b"])
   expect carry_out(edit pond, 8, minute(5)) == stops([])
-  pond.report(pair(:running, :running), minute(8))
+  pond.report(states([:running, :running]), minute(8))
   expect carry_out(edit pond, 8, minute(8)) == stops(["a"])
 }
 
 test "each dropout is measured alone" {
-  var pond = usual_pond()
-  report_both(edit pond, :stopped, 0)
+  var pond = pond_with([:stopped; 2], minute(0), unwatched)
   report_both(edit pond, :unavailable, 1)
   report_both(edit pond, :stopped, 7)
   report_both(edit pond, :unavailable, 8)
@@ -81,27 +69,24 @@ test "each dropout is measured alone" {
 }
 
 test "a motor that was unavailable in its first report has no clock to keep" {
-  var pond = two_motor_pond(DropoutTime(each(10m, Duration.from_ms(Int.max_value()))))
-  report_both(edit pond, :unavailable, 0)
+  dropout_time = DropoutTime(each(10m, Duration.from_ms(Int.max_value())))
+  var pond = pond_with([:unavailable; 2], minute(0), Setup { ..unwatched, dropout_time })
   report_both(edit pond, :stopped, 5)
   expect carry_out(edit pond, 1.5, minute(19)) == starts([], shortfall: 2)
   expect carry_out(edit pond, 1.5, minute(20)) == starts(["a", "b"])
 }
 
 test "a watched pond with no reading starts the motors that are just back" {
-  watch = ProbeWatch(jump: 1, band: 0.02, stuck_time: 60m, grace: 15m)
-  var pond = two_motor_pond(DropoutTime(10m), watch)
-  report_both(edit pond, :stopped, -60)
+  var pond = pond_with([:stopped; 2], minute(-60), fully_equipped)
   report_both(edit pond, :unavailable, 0)
-  request = Status { ..status(pond, none, minute(5)), motors: pair(:stopped, :stopped) }
+  request = Status { ..status(pond, none, minute(5)), motors: states([:stopped; 2]) }
   plan = pond.plan(request, no_forecast)
   expect plan.start.keys() == ["a", "b"] and plan.shortfall == 0 and plan.probe_alarm
   pond.confirm(take plan, minute(5))
 }
 
 test "a motor that ran, and is back stopped, has a full rest" {
-  var pond = usual_pond()
-  report_both(edit pond, :running, -60)
+  var pond = pond_with([:running; 2], minute(-60), unwatched)
   report_both(edit pond, :unavailable, 0)
   report_both(edit pond, :stopped, 5)
   expect carry_out(edit pond, 1.5, minute(19)) == starts([], shortfall: 2)
@@ -109,8 +94,7 @@ test "a motor that ran, and is back stopped, has a full rest" {
 }
 
 test "a motor that was stopped, and is back running, has a full run" {
-  var pond = usual_pond()
-  report_both(edit pond, :stopped, -60)
+  var pond = pond_with([:stopped; 2], minute(-60), unwatched)
   report_both(edit pond, :unavailable, 0)
   report_both(edit pond, :running, 5)
   expect carry_out(edit pond, 8, minute(24)) == stops([])
@@ -118,8 +102,7 @@ test "a motor that was stopped, and is back running, has a full run" {
 }
 
 test "a short dropout doesn't bring back the clock that a long one lost" {
-  var pond = usual_pond()
-  report_both(edit pond, :stopped, -60)
+  var pond = pond_with([:stopped; 2], minute(-60), unwatched)
   report_both(edit pond, :unavailable, -30)
   report_both(edit pond, :stopped, 0)
   report_both(edit pond, :unavailable, 1)
@@ -130,22 +113,20 @@ test "a short dropout doesn't bring back the clock that a long one lost" {
 
 // Asks for a plan with both motors in this state, and cancels it.
 fn request_both(edit pond: Pond, state: MotorState, at: Int) {
-  request = Status { ..status(pond, 5, minute(at)), motors: pair(state, state) }
+  request = Status { ..status(pond, 5, minute(at)), motors: states([state; 2]) }
   pond.cancel(pond.plan(request, no_forecast))
 }
 
 test "a request for a plan begins and ends a dropout, even if the plan is cancelled" {
   back = each(9, 10)
-  var pond = usual_pond()
-  report_both(edit pond, :stopped, -60)
+  var pond = pond_with([:stopped; 2], minute(-60), unwatched)
   request_both(edit pond, :unavailable, 0)
   request_both(edit pond, :stopped, back)
   expect pond.motors["a"].since == minute(if back == 9 { -60 } else { 10 })
 }
 
 test "a request that's refused neither begins a dropout nor ends one" {
-  var pond = usual_pond()
-  report_both(edit pond, :stopped, -60)
+  var pond = pond_with([:stopped; 2], minute(-60), unwatched)
   plan = pond.plan(status(pond, 5, minute(-30)), no_forecast)
   expect request_both(edit pond, :unavailable, -20) fails :plan_open
   pond.cancel(take plan)
@@ -168,17 +149,10 @@ fn cancel_plan(edit pond: Pond, oxygen: Oxygen) -> List<Text> {
   asked
 }
 
-fn watched_pond_with_both(state: MotorState) -> Pond {
-  watch = ProbeWatch(jump: 1, band: 0.02, stuck_time: 60m, grace: 15m)
-  var pond = two_motor_pond(DropoutTime(10m), watch)
-  report_both(edit pond, state, -60)
-  pond
-}
-
 test "a motor that trips on starting has a full rest from when it's back" {
-  var pond = watched_pond_with_both(:stopped)
+  var pond = pond_with([:stopped; 2], minute(-60), fully_equipped)
   expect cancel_plan(edit pond, 1.5) == ["a", "b"]
-  pond.report(pair(:unavailable, :stopped), minute(0))
+  pond.report(states([:unavailable, :stopped]), minute(0))
   report_both(edit pond, :stopped, 1)
   expect carry_out(edit pond, 1.5, minute(1)) == starts(["b"], shortfall: 1)
   expect carry_out(edit pond, 1.5, minute(15)) == starts([], shortfall: 1)
@@ -186,17 +160,17 @@ test "a motor that trips on starting has a full rest from when it's back" {
 }
 
 test "a motor that drops out on stopping has a full run from when it's back" {
-  var pond = watched_pond_with_both(:running)
+  var pond = pond_with([:running; 2], minute(-60), fully_equipped)
   expect cancel_plan(edit pond, 8) == ["a", "b"]
-  pond.report(pair(:unavailable, :stopped), minute(0))
-  pond.report(pair(:running, :stopped), minute(1))
+  pond.report(states([:unavailable, :stopped]), minute(0))
+  pond.report(states([:running, :stopped]), minute(1))
   expect carry_out(edit pond, 8, minute(1)) == stops([])
   expect carry_out(edit pond, 8, minute(20)) == stops([])
   expect carry_out(edit pond, 8, minute(21)) == stops(["a"])
 }
 
 test "a motor that a cancelled plan didn't ask for keeps its clock" {
-  var pond = watched_pond_with_both(:stopped)
+  var pond = pond_with([:stopped; 2], minute(-60), fully_equipped)
   expect cancel_plan(edit pond, 3.5) == ["a"]
   report_both(edit pond, :unavailable, 0)
   report_both(edit pond, :stopped, 1)
@@ -204,16 +178,16 @@ test "a motor that a cancelled plan didn't ask for keeps its clock" {
 }
 
 test "a motor that's seen after a cancelled plan keeps its clock through a later dropout" {
-  var pond = watched_pond_with_both(:stopped)
+  var pond = pond_with([:stopped; 2], minute(-60), fully_equipped)
   expect cancel_plan(edit pond, 1.5) == ["a", "b"]
   report_both(edit pond, :stopped, 0)
-  pond.report(pair(:unavailable, :stopped), minute(1))
+  pond.report(states([:unavailable, :stopped]), minute(1))
   report_both(edit pond, :stopped, 2)
   expect carry_out(edit pond, 1.5, minute(2)) == starts(["a", "b"])
 }
 
 test "after a cancelled plan, a request counts as the next report, unless it's refused" {
-  var pond = watched_pond_with_both(:stopped)
+  var pond = pond_with([:stopped; 2], minute(-60), fully_equipped)
   expect cancel_plan(edit pond, 1.5) == ["a", "b"]
   expect request_both(edit pond, :stopped, -1) fails :out_of_order
   request_both(edit pond, :unavailable, 0)
@@ -222,7 +196,7 @@ test "after a cancelled plan, a request counts as the next report, unless it's r
 }
 
 test "a motor that trips on starting doesn't get the clock from an earlier dropout" {
-  var pond = watched_pond_with_both(:stopped)
+  var pond = pond_with([:stopped; 2], minute(-60), fully_equipped)
   report_both(edit pond, :unavailable, -10)
   report_both(edit pond, :stopped, -5)
   expect cancel_plan(edit pond, 1.5) == ["a", "b"]
@@ -232,7 +206,7 @@ test "a motor that trips on starting doesn't get the clock from an earlier dropo
 }
 
 test "a motor that a confirmed plan started keeps its clock" {
-  var pond = watched_pond_with_both(:stopped)
+  var pond = pond_with([:stopped; 2], minute(-60), fully_equipped)
   expect carry_out(edit pond, 1.5, minute(0)) == starts(["a", "b"])
   report_both(edit pond, :unavailable, 1)
   report_both(edit pond, :running, 2)

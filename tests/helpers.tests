@@ -1,9 +1,11 @@
 import ../aeration {
-  Aerator, EarlyStart, Forecast, MotorState, Oxygen, Pond, Reason, Status, Thresholds,
+  Aerator, DropoutTime, EarlyStart, Forecast, MinimumTime, MotorState, Oxygen, Pond, ProbeWatch,
+  Reason, Status, Thresholds,
 }
 
 pub const thresholds = Thresholds { critical: 2, low: 4, high: 7 }
 pub const early_start = EarlyStart { max_wind: 2, min_temperature: 24, aerators: 2, below: 6 }
+pub const usual_watch = ProbeWatch(jump: 1, band: 0.02, stuck_time: 60m, grace: 15m)
 
 pub fn minute(n: Int) -> MonotonicTime { MonotonicTime.distant_past() + 1h + n * 1m }
 
@@ -14,25 +16,42 @@ pub fn no_forecast() -> Forecast? { none }
 
 pub fn aerator(name: Str) -> Aerator { Aerator { name, min_run: 10m, min_rest: 5m } }
 
-pub fn states(a: MotorState, b: MotorState, c: MotorState) -> Map<Text, MotorState> {
-  Map.of_pairs([("a", a), ("b", b), ("c", c)])
+const motor_names: List<Text> = ["a", "b", "c", "d"]
+
+// Gives the first of these states to motor a, the second to b, and so on.
+pub fn states(motors: [MotorState]) -> Map<Text, MotorState> {
+  Map.of_pairs(List.filled_by(motors.size, i => (motor_names[i], motors[i])))
 }
 
-pub fn new_pond() -> Pond {
-  Pond("north", thresholds, early_start, [aerator("a"), aerator("b"), aerator("c")])
+// The settings that differ among the tests' ponds.
+pub data Setup {
+  name: Text = "north",
+  min_run: MinimumTime = 10m,
+  min_rest: MinimumTime = 5m,
+  early_start: EarlyStart = early_start,
+  watch: ProbeWatch? = none,
+  dropout_time: DropoutTime? = none,
 }
 
-// Returns a pond whose motors have been in these states since minute 0.
-pub fn pond_with(a: MotorState, b: MotorState, c: MotorState) -> Pond {
-  var pond = new_pond()
-  pond.report(states(a, b, c), minute(0))
-  pond
+pub const fully_equipped = Setup {
+  min_run: 20m,
+  min_rest: 15m,
+  early_start: EarlyStart { ..early_start, aerators: 1 },
+  watch: usual_watch,
+  dropout_time: DropoutTime(10m),
 }
 
-// Returns a pond of that name, whose motors have been stopped since minute 0.
-pub fn named_pond(name: Str) -> Pond {
-  var pond = Pond(name, thresholds, early_start, [aerator("a"), aerator("b"), aerator("c")])
-  pond.report(states(:stopped, :stopped, :stopped), minute(0))
+// Returns a pond with a motor for each of these states, which were first reported at `since`.
+pub fn pond_with(
+  motors: [MotorState],
+  since: MonotonicTime = minute(0),
+  setup: Setup = Setup {},
+) -> Pond {
+  Setup { min_run, min_rest, watch, dropout_time, .. } = setup
+  report = states(motors)
+  aerators = report.keys().map(name => Aerator { name, min_run, min_rest })
+  var pond = Pond(setup.name, thresholds, setup.early_start, aerators, watch, dropout_time)
+  pond.report(report, since)
   pond
 }
 

@@ -3,7 +3,7 @@
 import sim
 import tasks
 import ../aeration { Aerator, MotorState, Oxygen, Plan, Pond }
-import ./helpers { minute, named_pond, no_forecast, pond_with, status }
+import ./helpers { Setup, minute, no_forecast, pond_with, status }
 
 type Ending = confirm | cancel
 
@@ -27,7 +27,8 @@ fn plan_at(edit pond: Pond, at: MonotonicTime) -> Plan {
 
 // Has two ponds make a plan each, and then swaps the plans.
 fn swap_plans(other_name: Str, other_time: MonotonicTime, ending: Ending) {
-  var pond = named_pond("north"), other = named_pond(other_name)
+  var pond = pond_with([:stopped; 3])
+  var other = pond_with([:stopped; 3], setup: Setup { name: other_name })
   plan = plan_at(edit pond, minute(10))
   other_plan = plan_at(edit other, other_time)
   end(edit pond, take other_plan, ending)
@@ -55,7 +56,7 @@ test "a pond refuses a plan that its namesake made at the same time, for other s
   )
 
   expect panics(() => {
-    var pond = named_pond("north"), namesake = pond_with(state, state, state)
+    var pond = pond_with([:stopped; 3]), namesake = pond_with([state; 3])
     other_plan = namesake.plan(status(namesake, oxygen, minute(10)), no_forecast)
     plan = plan_at(edit pond, minute(10))
     end(edit pond, take other_plan, ending)
@@ -66,7 +67,7 @@ test "a pond refuses a plan that its namesake made at the same time, for other s
 test "a pond that has no open plan refuses one" {
   ending = each(Ending.all)
   expect panics(() => {
-    var pond = named_pond("north"), namesake = named_pond("north")
+    var pond = pond_with([:stopped; 3]), namesake = pond_with([:stopped; 3])
     end(edit namesake, plan_at(edit pond, namesake.reported_at), ending)
   })
 }
@@ -74,7 +75,7 @@ test "a pond that has no open plan refuses one" {
 test "a plan can't be confirmed at a time before it was made" {
   offset = each(-1us, 0us)
   refused = panics(() => {
-    var pond = named_pond("north")
+    var pond = pond_with([:stopped; 3])
     plan = plan_at(edit pond, minute(10))
     pond.confirm(take plan, minute(10) + offset)
   })
@@ -90,7 +91,8 @@ test "a minimum time may be zero, but not negative" {
 
 test "two ponds each end their own plan, while both are open" {
   (first, second) = (each(Ending.all), each(Ending.all))
-  var north = named_pond("north"), south = named_pond("south")
+  var north = pond_with([:stopped; 3])
+  var south = pond_with([:stopped; 3], setup: Setup { name: "south" })
   north_plan = plan_at(edit north, minute(10))
   south_plan = plan_at(edit south, minute(10))
   end(edit south, take south_plan, first)

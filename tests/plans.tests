@@ -4,7 +4,7 @@ import ./helpers {
 }
 
 test "a switch is timed from when it's confirmed" {
-  var pond = pond_with(:running, :stopped, :stopped)
+  var pond = pond_with([:running, :stopped, :stopped])
   plan = pond.plan(status(pond, 9, minute(10)), no_forecast)
   expect pond.motors["a"].state == :running
   pond.confirm(take plan, minute(12))
@@ -12,7 +12,7 @@ test "a switch is timed from when it's confirmed" {
 }
 
 test "a cancelled plan leaves the record alone, and can be made again at once" {
-  var pond = pond_with(:running, :stopped, :stopped)
+  var pond = pond_with([:running, :stopped, :stopped])
   before = copy pond.motors
   plan = pond.plan(status(pond, 9, minute(10)), no_forecast)
   pond.cancel(take plan)
@@ -21,24 +21,24 @@ test "a cancelled plan leaves the record alone, and can be made again at once" {
 }
 
 test "a plan that was half done is cancelled, and the motors are reported" {
-  var pond = pond_with(:stopped, :stopped, :stopped)
+  var pond = pond_with([:stopped; 3])
   plan = pond.plan(status(pond, 3, minute(10)), no_forecast)
   pond.cancel(take plan)
-  pond.report(states(:running, :unavailable, :stopped), minute(11))
+  pond.report(states([:running, :unavailable, :stopped]), minute(11))
   expect carry_out(edit pond, 3, minute(11)).start == ["c"]
   expect carry_out(edit pond, 9, minute(20)).stop == []
 }
 
 test "a pond takes no report and makes no plan while one is open" {
-  var pond = pond_with(:stopped, :stopped, :stopped)
+  var pond = pond_with([:stopped; 3])
   plan = pond.plan(status(pond, 3, minute(10)), no_forecast)
-  expect pond.report(states(:stopped, :stopped, :stopped), minute(11)) fails :plan_open
+  expect pond.report(states([:stopped; 3]), minute(11)) fails :plan_open
   expect carry_out(edit pond, 3, minute(11)) fails :plan_open
   pond.cancel(take plan)
 }
 
 test "a plan can't be confirmed on another pond" {
-  var north = pond_with(:stopped, :stopped, :stopped)
+  var north = pond_with([:stopped; 3])
   var south = Pond("south", thresholds, early_start, [aerator("a"), aerator("b"), aerator("c")])
   north_plan = north.plan(status(north, 3, minute(10)), no_forecast)
   south_plan = south.plan(status(south, 3, minute(10)), no_forecast) catch e { panic("{e}") }
@@ -48,7 +48,7 @@ test "a plan can't be confirmed on another pond" {
 }
 
 test "after a start is cancelled, the next plan tries another aerator" {
-  var pond = pond_with(:stopped, :stopped, :stopped)
+  var pond = pond_with([:stopped; 3])
   plan = pond.plan(status(pond, 3.5, minute(10)), no_forecast)
   expect plan.start.keys() == ["a"]
   pond.cancel(take plan)
@@ -59,7 +59,7 @@ test "a start at the clock's earliest time counts as a turn" {
   earliest = MonotonicTime.distant_past()
   aerators = ["a", "b", "c"].map(name => Aerator { name, min_run: 0s, min_rest: 0s })
   var pond = Pond("north", thresholds, early_start, aerators)
-  pond.report(states(:stopped, :stopped, :stopped), earliest)
+  pond.report(states([:stopped; 3]), earliest)
   plan = pond.plan(status(pond, 3.5, earliest), no_forecast)
   expect plan.start.keys() == ["a"]
   pond.cancel(take plan)

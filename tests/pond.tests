@@ -1,6 +1,6 @@
-import ../aeration { DropoutTime, EarlyStart, MotorState, Pond, ProbeWatch, Status, Thresholds }
+import ../aeration { DropoutTime, EarlyStart, MotorState, Pond, Status, Thresholds }
 import ./helpers {
-  aerator, early_start, minute, no_forecast, pond_with, states, status, thresholds,
+  aerator, early_start, minute, no_forecast, pond_with, states, status, thresholds, usual_watch,
 }
 
 test "a pond that couldn't be controlled is refused" {
@@ -24,8 +24,7 @@ test "an early start that the pond couldn't make is refused" {
 
 test "a pond has a probe watch only if it's given one" {
   aerators = [aerator("a"), aerator("b")]
-  watch = ProbeWatch(jump: 1, band: 0.02, stuck_time: 60m, grace: 15m)
-  expect Pond("north", thresholds, early_start, aerators, watch).watch == watch
+  expect Pond("north", thresholds, early_start, aerators, usual_watch).watch == usual_watch
   expect Pond("north", thresholds, early_start, aerators).watch is none
 }
 
@@ -37,16 +36,16 @@ test "a pond's dropout time is zero unless it's given one" {
 }
 
 test "a report restarts the timers of just the motors that changed" {
-  var pond = pond_with(:running, :running, :stopped)
-  pond.report(states(:running, :stopped, :stopped), minute(3))
+  var pond = pond_with([:running, :running, :stopped])
+  pond.report(states([:running, :stopped, :stopped]), minute(3))
   expect pond.motors.values().map(motor => motor.state) == [:running, :stopped, :stopped]
   expect pond.motors.values().map(motor => motor.since) == [minute(0), minute(3), minute(0)]
 }
 
 test "a report that's refused changes nothing" {
-  var pond = pond_with(:stopped, :stopped, :stopped)
+  var pond = pond_with([:stopped; 3])
   before = copy pond.motors
-  var report = states(:running, :running, :running)
+  var report = states([:running; 3])
   expect pond.report(report, minute(-1)) fails :out_of_order
   report["d"] = :running
   expect pond.report(report, minute(1)) fails :unknown_aerator("d")
@@ -62,8 +61,8 @@ fn refusal_of_plan(edit pond: Pond, motors: Map<Text, MotorState>, at: Monotonic
 }
 
 test "a request for a plan is refused as a report is, and says why" {
-  var pond = pond_with(:stopped, :stopped, :stopped)
-  var motors = states(:running, :running, :running)
+  var pond = pond_with([:stopped; 3])
+  var motors = states([:running; 3])
   expect refusal_of_plan(edit pond, motors, minute(-1))
     == "the report is older than the pond's last one"
   motors["d"] = :running

@@ -1,10 +1,8 @@
 import ../aeration { MotorState, Pond }
-import ./helpers {
-  Outcome, aerator, carry_out, early_start, minute, new_pond, pond_with, states, thresholds,
-}
+import ./helpers { Outcome, aerator, carry_out, early_start, minute, pond_with, states, thresholds }
 
 test "aerators are added as oxygen falls, and stay on until it's high" {
-  var pond = pond_with(:stopped, :stopped, :stopped)
+  var pond = pond_with([:stopped; 3])
   expect carry_out(edit pond, 4, minute(10)) == Outcome { reason: :between_thresholds }
   expect carry_out(edit pond, 3.99, minute(20)) == Outcome { reason: :low_oxygen, start: ["a"] }
   expect carry_out(edit pond, 3, minute(30)).start == ["b"]
@@ -16,7 +14,7 @@ test "aerators are added as oxygen falls, and stay on until it's high" {
 }
 
 test "high oxygen waits for each motor's own minimum run" {
-  var pond = pond_with(:running, :stopped, :stopped)
+  var pond = pond_with([:running, :stopped, :stopped])
   expect carry_out(edit pond, 3, minute(5)).start == ["b"]
   expect carry_out(edit pond, 9, minute(9)).stop == []
   expect carry_out(edit pond, 9, minute(10)).stop == ["a"]
@@ -24,7 +22,7 @@ test "high oxygen waits for each motor's own minimum run" {
 }
 
 test "even a collapse waits for the minimum rest, and the plan says what's missing" {
-  var pond = pond_with(:running, :running, :stopped)
+  var pond = pond_with([:running, :running, :stopped])
   expect carry_out(edit pond, 9, minute(10)).stop == ["a", "b"]
   expect carry_out(edit pond, 0, minute(14))
     == Outcome { reason: :low_oxygen, start: ["c"], shortfall: 2 }
@@ -32,26 +30,25 @@ test "even a collapse waits for the minimum rest, and the plan says what's missi
 }
 
 test "a new pond's motors rest from their first report" {
-  var pond = new_pond()
-  pond.report(states(:stopped, :stopped, :stopped), minute(100))
+  var pond = pond_with([:stopped; 3], minute(100))
   expect carry_out(edit pond, 1, minute(104)) == Outcome { reason: :low_oxygen, shortfall: 3 }
   expect carry_out(edit pond, 1, minute(105)).start == ["a", "b", "c"]
 }
 
 test "another aerator stands in for one that drops out" {
-  var pond = pond_with(:running, :stopped, :stopped)
-  pond.report(states(each(:stopped, :unavailable), :stopped, :stopped), minute(20))
+  var pond = pond_with([:running, :stopped, :stopped])
+  pond.report(states([each(:stopped, :unavailable), :stopped, :stopped]), minute(20))
   expect carry_out(edit pond, 3.5, minute(20)).start == ["b"]
 }
 
 test "a failed probe calls for every aerator" {
-  var pond = pond_with(:running, :unavailable, :stopped)
+  var pond = pond_with([:running, :unavailable, :stopped])
   expect carry_out(edit pond, none, minute(20))
     == Outcome { reason: :no_reading, start: ["c"], shortfall: 1 }
 }
 
 test "aerators take turns to start first" {
-  var pond = pond_with(:stopped, :stopped, :stopped)
+  var pond = pond_with([:stopped; 3])
   for round, name in ["a", "b", "c", "a"] {
     expect carry_out(edit pond, 3.5, minute(60 * round + 10)).start == [name]
     expect carry_out(edit pond, 9, minute(60 * round + 30)).stop == [name]

@@ -1,24 +1,11 @@
-import ../aeration {
-  Aerator, DropoutTime, EarlyStart, Forecast, MotorState, Oxygen, Pond, ProbeWatch, Reason, Status,
-  Verdict,
+import ../aeration { Forecast, Oxygen, Pond, ProbeWatch, Reason, Status, Verdict }
+import ./helpers {
+  Setup, fully_equipped, minute, no_forecast, pond_with, states, status, usual_watch, wall_minute,
 }
-import ./helpers { early_start, minute, no_forecast, status, thresholds, wall_minute }
 
+const watched = Setup { ..fully_equipped, dropout_time: none }
+const unwatched = Setup { ..watched, watch: none }
 const all_four: List<Text> = ["a", "b", "c", "d"]
-
-fn usual_watch() -> ProbeWatch { ProbeWatch(jump: 1, band: 0.02, stuck_time: 60m, grace: 15m) }
-
-fn motors_with(running: [Text]) -> Map<Text, MotorState> {
-  Map.of(all_four, name => (name, if running.has(name) { MotorState.running } else { :stopped }))
-}
-
-// Returns a pond whose motors have been running or stopped since minute -60.
-fn four_motor_pond(watch: ProbeWatch?, running: [Text] = []) -> Pond {
-  aerators = all_four.map(name => Aerator { name, min_run: 20m, min_rest: 15m })
-  var pond = Pond("north", thresholds, EarlyStart { ..early_start, aerators: 1 }, aerators, watch)
-  pond.report(motors_with(running), minute(-60))
-  pond
-}
 
 data Said {
   verdict: Verdict,
@@ -59,20 +46,20 @@ fn blind(verdict: Verdict, start: List<Text> = []) -> Said {
 }
 
 test "a bubble on the probe switches nothing" {
-  var pond = four_motor_pond(usual_watch(), ["a", "b", "c"])
+  var pond = pond_with([:running, :running, :running, :stopped], minute(-60), watched)
   expect round(edit pond, 2.5, 0) == believed(:low_oxygen)
   expect round(edit pond, 7.8, 5) == Said { verdict: :jumped, reason: :low_oxygen }
   expect round(edit pond, 2.45, 10) == believed(:low_oxygen)
 }
 
 test "without a watch, a bubble is believed and stops the motors" {
-  var pond = four_motor_pond(none, ["a", "b", "c"])
+  var pond = pond_with([:running, :running, :running, :stopped], minute(-60), unwatched)
   expect round(edit pond, 2.5, 0) == believed(:low_oxygen)
   expect round(edit pond, 7.8, 5) == Said { ..believed(:high_oxygen), stop: ["a", "b", "c"] }
 }
 
 test "a probe that's out of the water starts every motor, and stays jumped until it's serviced" {
-  var pond = four_motor_pond(usual_watch(), ["a", "b", "c"])
+  var pond = pond_with([:running, :running, :running, :stopped], minute(-60), watched)
   expect round(edit pond, 2.5, 0) == believed(:low_oxygen)
   expect round(edit pond, 7.8, 5) == Said { verdict: :jumped, reason: :low_oxygen }
   expect round(edit pond, 7.8, 10) == Said { verdict: :jumped, reason: :low_oxygen }
@@ -83,14 +70,14 @@ test "a probe that's out of the water starts every motor, and stays jumped until
 }
 
 test "a rise of just the jump is believed, and any more isn't" {
-  var pond = four_motor_pond(usual_watch())
+  var pond = pond_with([:stopped; 4], minute(-60), watched)
   expect round(edit pond, 5, 0) == believed(:between_thresholds)
   expect round(edit pond, 6, 5) == believed(:between_thresholds)
   expect round(edit pond, 7.01, 10) == Said { verdict: :jumped, reason: :between_thresholds }
 }
 
 test "one stray low reading is acted on, and doesn't make the next look jumped" {
-  var pond = four_motor_pond(usual_watch())
+  var pond = pond_with([:stopped; 4], minute(-60), watched)
   expect round(edit pond, 5, 0) == believed(:between_thresholds)
   expect round(edit pond, 0.5, 5)
     == Said { ..believed(:low_oxygen), start: all_four, critical_alarm: true }
@@ -98,7 +85,7 @@ test "one stray low reading is acted on, and doesn't make the next look jumped" 
 }
 
 test "a jump is measured from just the last two believed readings, however old" {
-  var pond = four_motor_pond(usual_watch(), all_four)
+  var pond = pond_with([:running; 4], minute(-60), watched)
   expect round(edit pond, 7, 0).verdict == :believed
   expect round(edit pond, 5, 5).verdict == :believed
   expect round(edit pond, 5.5, 10).verdict == :believed
@@ -107,7 +94,7 @@ test "a jump is measured from just the last two believed readings, however old" 
 }
 
 test "a jumped reading begins a stretch, and ends the one before" {
-  var pond = four_motor_pond(usual_watch())
+  var pond = pond_with([:stopped; 4], minute(-60), watched)
   expect round(edit pond, 5, 0).verdict == :believed
   expect round(edit pond, 6.01, 5).verdict == :jumped
   (oxygen, verdict) = each<(Oxygen, Verdict)>((6, :stuck), (5, :believed))
@@ -115,7 +102,7 @@ test "a jumped reading begins a stretch, and ends the one before" {
 }
 
 test "a frozen probe is stuck until its reading leaves the band" {
-  var pond = four_motor_pond(usual_watch())
+  var pond = pond_with([:stopped; 4], minute(-60), watched)
   expect round(edit pond, 7.7, 0) == believed(:high_oxygen)
   expect round(edit pond, 7.72, 30) == believed(:high_oxygen)
   expect round(edit pond, none, 40) == Said { verdict: :missing, reason: :high_oxygen }
@@ -126,8 +113,8 @@ test "a frozen probe is stuck until its reading leaves the band" {
 }
 
 test "a high stand-in for a dropped reading stops nothing" {
-  var pond = four_motor_pond(usual_watch())
-  pond.report(motors_with(["a"]), minute(-15))
+  var pond = pond_with([:stopped; 4], minute(-60), watched)
+  pond.report(states([:running, :stopped, :stopped, :stopped]), minute(-15))
   expect round(edit pond, 8, 0) == believed(:high_oxygen)
   expect round(edit pond, none, 5) == Said { verdict: :missing, reason: :high_oxygen }
   expect round(edit pond, 8.1, 10) == Said { ..believed(:high_oxygen), stop: ["a"] }
@@ -135,7 +122,7 @@ test "a high stand-in for a dropped reading stops nothing" {
 
 test "a stand-in gets the forecast rule, even if its own plan was cancelled" {
   tonight = Forecast { dusk: wall_minute(0), dawn: wall_minute(600), wind: 0, temperature: 28 }
-  var pond = four_motor_pond(usual_watch())
+  var pond = pond_with([:stopped; 4], minute(-60), watched)
   plan = pond.plan(status(pond, 5.5, minute(0)), () => tonight)
   expect plan.start.keys() == ["a"]
   pond.cancel(take plan)
@@ -144,14 +131,14 @@ test "a stand-in gets the forecast rule, even if its own plan was cancelled" {
 }
 
 test "a doubted reading stands in if it's the lower" {
-  var pond = four_motor_pond(usual_watch())
+  var pond = pond_with([:stopped; 4], minute(-60), watched)
   expect round(edit pond, 4.01, 0) == believed(:between_thresholds)
   expect round(edit pond, 4.01, 55) == believed(:between_thresholds)
   expect round(edit pond, 3.99, 60) == Said { verdict: :stuck, reason: :low_oxygen, start: ["a"] }
 }
 
 test "a critical stand-in raises the critical alarm, for as long as it stands in" {
-  var pond = four_motor_pond(usual_watch(), all_four)
+  var pond = pond_with([:running; 4], minute(-60), watched)
   (oxygen, verdict) = each<(Oxygen?, Verdict)>((7.8, :jumped), (none, :missing))
   expect round(edit pond, 2, 0).critical_alarm
   expect round(edit pond, oxygen, 14) == Said { verdict, reason: :low_oxygen, critical_alarm: true }
@@ -159,33 +146,34 @@ test "a critical stand-in raises the critical alarm, for as long as it stands in
 }
 
 test "with no grace time, nothing stands in" {
-  var pond = four_motor_pond(ProbeWatch(jump: 1, band: 0, stuck_time: 60m, grace: 0s))
+  watch = ProbeWatch(jump: 1, band: 0, stuck_time: 60m, grace: 0s)
+  var pond = pond_with([:stopped; 4], minute(-60), Setup { ..watched, watch })
   expect round(edit pond, 8, 0) == believed(:high_oxygen)
   expect round(edit pond, none, 0) == blind(:missing, all_four)
 }
 
 test "a doubted reading waits for the minimum rest" {
-  var pond = four_motor_pond(usual_watch(), ["a"])
+  var pond = pond_with([:running, :stopped, :stopped, :stopped], minute(-60), watched)
   expect round(edit pond, 8, 0).stop == ["a"]
-  pond.report(motors_with(["b"]), minute(5))
-  pond.report(motors_with([]), minute(10))
+  pond.report(states([:stopped, :running, :stopped, :stopped]), minute(5))
+  pond.report(states([:stopped; 4]), minute(10))
   expect round(edit pond, 9.01, 15) == Said { ..blind(:jumped, ["a", "c", "d"]), shortfall: 1 }
 }
 
 test "no reading in the very first plan starts every motor" {
-  var pond = four_motor_pond(usual_watch())
+  var pond = pond_with([:stopped; 4], minute(-60), watched)
   expect round(edit pond, none, 0) == blind(:missing, all_four)
 }
 
 test "a stuck reading at critical raises both alarms, with everything running" {
-  var pond = four_motor_pond(usual_watch(), all_four)
+  var pond = pond_with([:running; 4], minute(-60), watched)
   expect round(edit pond, 1.5, 0) == Said { ..believed(:low_oxygen), critical_alarm: true }
   expect round(edit pond, 1.5, 55) == Said { ..believed(:low_oxygen), critical_alarm: true }
   expect round(edit pond, 1.5, 70) == Said { ..blind(:stuck), critical_alarm: true }
 }
 
 test "without a watch, a reading is only missing or believed, and nothing stands in" {
-  var pond = four_motor_pond(none, all_four)
+  var pond = pond_with([:running; 4], minute(-60), unwatched)
   expect round(edit pond, 2.01, 0) == believed(:low_oxygen)
   expect round(edit pond, 2, 5) == Said { ..believed(:low_oxygen), critical_alarm: true }
   expect round(edit pond, none, 10) == blind(:missing)
@@ -193,13 +181,13 @@ test "without a watch, a reading is only missing or believed, and nothing stands
 }
 
 test "a reading counts if its plan is cancelled" {
-  var pond = four_motor_pond(usual_watch())
+  var pond = pond_with([:stopped; 4], minute(-60), watched)
   plan_and_cancel(edit pond, status(pond, 5, minute(0)))
   expect round(edit pond, 6.5, 5).verdict == :jumped
 }
 
 test "a reading doesn't count if its request is refused" {
-  var pond = four_motor_pond(usual_watch())
+  var pond = pond_with([:stopped; 4], minute(-60), watched)
   expect round(edit pond, 5, 0) == believed(:between_thresholds)
   var without_d = status(pond, 6, minute(5))
   without_d.motors.retain((name, _) => name != "d")
@@ -208,7 +196,7 @@ test "a reading doesn't count if its request is refused" {
 }
 
 test "setting the date changes neither the grace time nor the stuck time" {
-  var pond = four_motor_pond(usual_watch())
+  var pond = pond_with([:stopped; 4], minute(-60), watched)
   expect round(edit pond, 5, 0) == believed(:between_thresholds)
   reset = Status { ..status(pond, each(5, 9), minute(5)), wall_clock: wall_minute(100_000) }
   plan = pond.plan(reset, no_forecast)
@@ -217,7 +205,7 @@ test "setting the date changes neither the grace time nor the stuck time" {
 }
 
 test "a serviced probe begins a new stretch" {
-  var pond = four_motor_pond(usual_watch())
+  var pond = pond_with([:stopped; 4], minute(-60), watched)
   expect round(edit pond, 5, 0).verdict == :believed
   expect round(edit pond, 5, 60).verdict == :stuck
   pond.probe_serviced()
@@ -227,14 +215,14 @@ test "a serviced probe begins a new stretch" {
 }
 
 test "a serviced probe has no stand-in" {
-  var pond = four_motor_pond(usual_watch())
+  var pond = pond_with([:stopped; 4], minute(-60), watched)
   expect round(edit pond, 8, 0) == believed(:high_oxygen)
   pond.probe_serviced()
   expect round(edit pond, none, 1) == blind(:missing, all_four)
 }
 
 test "a serviced probe's jumps aren't measured from either of its old readings" {
-  var pond = four_motor_pond(usual_watch())
+  var pond = pond_with([:stopped; 4], minute(-60), watched)
   expect round(edit pond, 8, 0).verdict == :believed
   expect round(edit pond, 8, 5).verdict == :believed
   pond.probe_serviced()
@@ -243,7 +231,7 @@ test "a serviced probe's jumps aren't measured from either of its old readings" 
 }
 
 test "servicing the probe leaves an open plan, the motors and their turns alone" {
-  var pond = four_motor_pond(each<ProbeWatch?>(usual_watch(), none))
+  var pond = pond_with([:stopped; 4], minute(-60), each(watched, unwatched))
   plan_and_cancel(edit pond, status(pond, 3.9, minute(0)))
   plan = pond.plan(status(pond, 3.9, minute(5)), no_forecast)
   before = copy pond.motors
@@ -256,9 +244,7 @@ test "servicing the probe leaves an open plan, the motors and their turns alone"
 
 // Returns a pond whose probe has read 7.70 from minute 0 to 75, so both motors have run since 70.
 fn frozen_pond() -> Pond {
-  aerators = ["a", "b"].map(name => Aerator { name, min_run: 20m, min_rest: 15m })
-  var pond = Pond("north", thresholds, early_start, aerators, usual_watch(), DropoutTime(10m))
-  pond.report(Map.of(aerators, aerator => (aerator.name, MotorState.stopped)), minute(-60))
+  var pond = pond_with([:stopped; 2], minute(-60), fully_equipped)
   for at in 0..=75 by 5 { _ = round(edit pond, 7.7, at) }
   expect pond.motors.all((_, motor) => motor.state == :running and motor.since == minute(70))
   pond
