@@ -1,24 +1,22 @@
-import ../aeration { DropoutTime, MotorState, Oxygen, Pond, Status }
+import ../aeration { DropoutTime, Status }
 import ./helpers {
-  Outcome, Setup, carry_out, fully_equipped, minute, no_forecast, pond_with, states, status,
+  Outcome, Setup, carry_out, fully_equipped, minute, no_forecast, plan_and_cancel, pond_with,
+  states, status,
 }
 
 const unwatched = Setup { ..fully_equipped, watch: none }
 
-fn report_both(edit pond: Pond, state: MotorState, at: Int) {
-  pond.report(states([state; 2]), minute(at))
-}
-
+// The plan for a critical reading.
 fn starts(start: List<Text>, shortfall: Int = 0) -> Outcome {
-  Outcome { reason: :low_oxygen, start, shortfall }
+  Outcome { reason: :low_oxygen, start, shortfall, critical_alarm: true }
 }
 
 fn stops(stop: List<Text>) -> Outcome { Outcome { reason: :high_oxygen, stop } }
 
 fn after_a_missed_round(dropout_time: DropoutTime?) -> Outcome {
   var pond = pond_with([:stopped; 2], minute(0), Setup { ..unwatched, dropout_time })
-  report_both(edit pond, :unavailable, 5)
-  report_both(edit pond, :stopped, 10)
+  pond.report(states([:unavailable; 2]), minute(5))
+  pond.report(states([:stopped; 2]), minute(10))
   carry_out(edit pond, 1.5, minute(15))
 }
 
@@ -33,10 +31,10 @@ test "a missed round restarts a rest if the dropout time is none or zero" {
 
 test "a dropout that lasts the whole dropout time restarts a rest" {
   var pond = pond_with([:stopped; 2], minute(-60), unwatched)
-  report_both(edit pond, :unavailable, 0)
-  report_both(edit pond, :unavailable, 5)
+  pond.report(states([:unavailable; 2]), minute(0))
+  pond.report(states([:unavailable; 2]), minute(5))
   pond.report(states([:stopped, :unavailable]), minute(9))
-  report_both(edit pond, :stopped, 10)
+  pond.report(states([:stopped; 2]), minute(10))
   expect carry_out(edit pond, 1.5, minute(10)) == starts(["a"], shortfall: 1)
   expect carry_out(edit pond, 1.5, minute(24)) == starts([], shortfall: 1)
   expect carry_out(edit pond, 1.5, minute(25)) == starts(["b"])
@@ -53,7 +51,7 @@ test "a run goes on through a short dropout" {
 test "while a motor is away, another stands in for it, and it isn't switched" {
   var pond = pond_with([:running, :stopped], minute(-60), unwatched)
   pond.report(states([:unavailable, :stopped]), minute(0))
-  expect carry_out(edit pond, 3, minute(0)) == starts(["b"])
+  expect carry_out(edit pond, 3, minute(0)) == Outcome { reason: :low_oxygen, start: ["b"] }
   expect carry_out(edit pond, 8, minute(5)) == stops([])
   pond.report(states([:running, :running]), minute(8))
   expect carry_out(edit pond, 8, minute(8)) == stops(["a"])
@@ -61,24 +59,24 @@ test "while a motor is away, another stands in for it, and it isn't switched" {
 
 test "each dropout is measured alone" {
   var pond = pond_with([:stopped; 2], minute(0), unwatched)
-  report_both(edit pond, :unavailable, 1)
-  report_both(edit pond, :stopped, 7)
-  report_both(edit pond, :unavailable, 8)
-  report_both(edit pond, :stopped, 14)
+  pond.report(states([:unavailable; 2]), minute(1))
+  pond.report(states([:stopped; 2]), minute(7))
+  pond.report(states([:unavailable; 2]), minute(8))
+  pond.report(states([:stopped; 2]), minute(14))
   expect carry_out(edit pond, 1.5, minute(15)) == starts(["a", "b"])
 }
 
 test "a motor that was unavailable in its first report has no clock to keep" {
   dropout_time = DropoutTime(each(10m, Duration.from_ms(Int.max_value())))
   var pond = pond_with([:unavailable; 2], minute(0), Setup { ..unwatched, dropout_time })
-  report_both(edit pond, :stopped, 5)
+  pond.report(states([:stopped; 2]), minute(5))
   expect carry_out(edit pond, 1.5, minute(19)) == starts([], shortfall: 2)
   expect carry_out(edit pond, 1.5, minute(20)) == starts(["a", "b"])
 }
 
 test "a watched pond with no reading starts the motors that are just back" {
   var pond = pond_with([:stopped; 2], minute(-60), fully_equipped)
-  report_both(edit pond, :unavailable, 0)
+  pond.report(states([:unavailable; 2]), minute(0))
   request = Status { ..status(pond, none, minute(5)), motors: states([:stopped; 2]) }
   plan = pond.plan(request, no_forecast)
   expect plan.start.keys() == ["a", "b"] and plan.shortfall == 0 and plan.probe_alarm
@@ -87,73 +85,59 @@ test "a watched pond with no reading starts the motors that are just back" {
 
 test "a motor that ran, and is back stopped, has a full rest" {
   var pond = pond_with([:running; 2], minute(-60), unwatched)
-  report_both(edit pond, :unavailable, 0)
-  report_both(edit pond, :stopped, 5)
+  pond.report(states([:unavailable; 2]), minute(0))
+  pond.report(states([:stopped; 2]), minute(5))
   expect carry_out(edit pond, 1.5, minute(19)) == starts([], shortfall: 2)
   expect carry_out(edit pond, 1.5, minute(20)) == starts(["a", "b"])
 }
 
 test "a motor that was stopped, and is back running, has a full run" {
   var pond = pond_with([:stopped; 2], minute(-60), unwatched)
-  report_both(edit pond, :unavailable, 0)
-  report_both(edit pond, :running, 5)
+  pond.report(states([:unavailable; 2]), minute(0))
+  pond.report(states([:running; 2]), minute(5))
   expect carry_out(edit pond, 8, minute(24)) == stops([])
   expect carry_out(edit pond, 8, minute(25)) == stops(["a", "b"])
 }
 
 test "a short dropout doesn't bring back the clock that a long one lost" {
   var pond = pond_with([:stopped; 2], minute(-60), unwatched)
-  report_both(edit pond, :unavailable, -30)
-  report_both(edit pond, :stopped, 0)
-  report_both(edit pond, :unavailable, 1)
-  report_both(edit pond, :stopped, 2)
+  pond.report(states([:unavailable; 2]), minute(-30))
+  pond.report(states([:stopped; 2]), minute(0))
+  pond.report(states([:unavailable; 2]), minute(1))
+  pond.report(states([:stopped; 2]), minute(2))
   expect carry_out(edit pond, 1.5, minute(14)) == starts([], shortfall: 2)
   expect carry_out(edit pond, 1.5, minute(15)) == starts(["a", "b"])
-}
-
-// Asks for a plan with both motors in this state, and cancels it.
-fn request_both(edit pond: Pond, state: MotorState, at: Int) {
-  request = Status { ..status(pond, 5, minute(at)), motors: states([state; 2]) }
-  pond.cancel(pond.plan(request, no_forecast))
 }
 
 test "a request for a plan begins and ends a dropout, even if the plan is cancelled" {
   back = each(9, 10)
   var pond = pond_with([:stopped; 2], minute(-60), unwatched)
-  request_both(edit pond, :unavailable, 0)
-  request_both(edit pond, :stopped, back)
+  _ = plan_and_cancel(edit pond, 5, minute(0), states([:unavailable; 2]))
+  _ = plan_and_cancel(edit pond, 5, minute(back), states([:stopped; 2]))
   expect pond.motors["a"].since == minute(if back == 9 { -60 } else { 10 })
 }
 
 test "a request that's refused neither begins a dropout nor ends one" {
   var pond = pond_with([:stopped; 2], minute(-60), unwatched)
   plan = pond.plan(status(pond, 5, minute(-30)), no_forecast)
-  expect request_both(edit pond, :unavailable, -20) fails :plan_open
+  expect plan_and_cancel(edit pond, 5, minute(-20), states([:unavailable; 2])) fails :plan_open
   pond.cancel(take plan)
-  report_both(edit pond, :unavailable, 0)
-  report_both(edit pond, :stopped, 5)
+  pond.report(states([:unavailable; 2]), minute(0))
+  pond.report(states([:stopped; 2]), minute(5))
   expect pond.motors["a"].since == minute(-60)
 
-  report_both(edit pond, :unavailable, 10)
-  report_both(edit pond, :unavailable, 15)
-  expect request_both(edit pond, :stopped, 14) fails :out_of_order
-  report_both(edit pond, :stopped, 20)
+  pond.report(states([:unavailable; 2]), minute(10))
+  pond.report(states([:unavailable; 2]), minute(15))
+  expect plan_and_cancel(edit pond, 5, minute(14), states([:stopped; 2])) fails :out_of_order
+  pond.report(states([:stopped; 2]), minute(20))
   expect pond.motors["a"].since == minute(20)
-}
-
-// Asks for a plan at minute 0, and cancels it. Returns the motors that it would have switched.
-fn cancel_plan(edit pond: Pond, oxygen: Oxygen) -> List<Text> {
-  plan = pond.plan(status(pond, oxygen, minute(0)), no_forecast)
-  asked = plan.start.keys() + plan.stop.keys()
-  pond.cancel(take plan)
-  asked
 }
 
 test "a motor that trips on starting has a full rest from when it's back" {
   var pond = pond_with([:stopped; 2], minute(-60), fully_equipped)
-  expect cancel_plan(edit pond, 1.5) == ["a", "b"]
+  expect plan_and_cancel(edit pond, 1.5, minute(0)) == starts(["a", "b"])
   pond.report(states([:unavailable, :stopped]), minute(0))
-  report_both(edit pond, :stopped, 1)
+  pond.report(states([:stopped; 2]), minute(1))
   expect carry_out(edit pond, 1.5, minute(1)) == starts(["b"], shortfall: 1)
   expect carry_out(edit pond, 1.5, minute(15)) == starts([], shortfall: 1)
   expect carry_out(edit pond, 1.5, minute(16)) == starts(["a"])
@@ -161,7 +145,7 @@ test "a motor that trips on starting has a full rest from when it's back" {
 
 test "a motor that drops out on stopping has a full run from when it's back" {
   var pond = pond_with([:running; 2], minute(-60), fully_equipped)
-  expect cancel_plan(edit pond, 8) == ["a", "b"]
+  expect plan_and_cancel(edit pond, 8, minute(0)) == stops(["a", "b"])
   pond.report(states([:unavailable, :stopped]), minute(0))
   pond.report(states([:running, :stopped]), minute(1))
   expect carry_out(edit pond, 8, minute(1)) == stops([])
@@ -171,44 +155,44 @@ test "a motor that drops out on stopping has a full run from when it's back" {
 
 test "a motor that a cancelled plan didn't ask for keeps its clock" {
   var pond = pond_with([:stopped; 2], minute(-60), fully_equipped)
-  expect cancel_plan(edit pond, 3.5) == ["a"]
-  report_both(edit pond, :unavailable, 0)
-  report_both(edit pond, :stopped, 1)
+  expect plan_and_cancel(edit pond, 3.5, minute(0)) == Outcome { reason: :low_oxygen, start: ["a"] }
+  pond.report(states([:unavailable; 2]), minute(0))
+  pond.report(states([:stopped; 2]), minute(1))
   expect carry_out(edit pond, 1.5, minute(1)) == starts(["b"], shortfall: 1)
 }
 
 test "a motor that's seen after a cancelled plan keeps its clock through a later dropout" {
   var pond = pond_with([:stopped; 2], minute(-60), fully_equipped)
-  expect cancel_plan(edit pond, 1.5) == ["a", "b"]
-  report_both(edit pond, :stopped, 0)
+  expect plan_and_cancel(edit pond, 1.5, minute(0)) == starts(["a", "b"])
+  pond.report(states([:stopped; 2]), minute(0))
   pond.report(states([:unavailable, :stopped]), minute(1))
-  report_both(edit pond, :stopped, 2)
+  pond.report(states([:stopped; 2]), minute(2))
   expect carry_out(edit pond, 1.5, minute(2)) == starts(["a", "b"])
 }
 
 test "after a cancelled plan, a request counts as the next report, unless it's refused" {
   var pond = pond_with([:stopped; 2], minute(-60), fully_equipped)
-  expect cancel_plan(edit pond, 1.5) == ["a", "b"]
-  expect request_both(edit pond, :stopped, -1) fails :out_of_order
-  request_both(edit pond, :unavailable, 0)
-  report_both(edit pond, :stopped, 1)
+  expect plan_and_cancel(edit pond, 1.5, minute(0)) == starts(["a", "b"])
+  expect plan_and_cancel(edit pond, 5, minute(-1), states([:stopped; 2])) fails :out_of_order
+  _ = plan_and_cancel(edit pond, 5, minute(0), states([:unavailable; 2]))
+  pond.report(states([:stopped; 2]), minute(1))
   expect pond.motors["a"].since == minute(1)
 }
 
 test "a motor that trips on starting doesn't get the clock from an earlier dropout" {
   var pond = pond_with([:stopped; 2], minute(-60), fully_equipped)
-  report_both(edit pond, :unavailable, -10)
-  report_both(edit pond, :stopped, -5)
-  expect cancel_plan(edit pond, 1.5) == ["a", "b"]
-  report_both(edit pond, :unavailable, 0)
-  report_both(edit pond, :stopped, 1)
+  pond.report(states([:unavailable; 2]), minute(-10))
+  pond.report(states([:stopped; 2]), minute(-5))
+  expect plan_and_cancel(edit pond, 1.5, minute(0)) == starts(["a", "b"])
+  pond.report(states([:unavailable; 2]), minute(0))
+  pond.report(states([:stopped; 2]), minute(1))
   expect pond.motors["a"].since == minute(1)
 }
 
 test "a motor that a confirmed plan started keeps its clock" {
   var pond = pond_with([:stopped; 2], minute(-60), fully_equipped)
   expect carry_out(edit pond, 1.5, minute(0)) == starts(["a", "b"])
-  report_both(edit pond, :unavailable, 1)
-  report_both(edit pond, :running, 2)
+  pond.report(states([:unavailable; 2]), minute(1))
+  pond.report(states([:running; 2]), minute(2))
   expect pond.motors["a"].since == minute(0)
 }

@@ -1,6 +1,6 @@
 import ../aeration {
-  Aerator, DropoutTime, EarlyStart, Forecast, MinimumTime, MotorState, Oxygen, Pond, ProbeWatch,
-  Reason, Status, Thresholds,
+  Aerator, DropoutTime, EarlyStart, Forecast, MinimumTime, MotorState, Oxygen, Plan, Pond,
+  ProbeWatch, Reason, Status, Thresholds, Verdict,
 }
 
 pub const thresholds = Thresholds { critical: 2, low: 4, high: 7 }
@@ -61,11 +61,27 @@ pub fn status(pond: Pond, oxygen: Oxygen?, at: MonotonicTime) -> Status {
   Status { oxygen, motors, at, wall_clock: wall_minute(0) + (at - minute(0)) }
 }
 
+// What a plan said. Unlike the plan, this can be compared and dropped.
 pub data Outcome {
+  verdict: Verdict = :believed,
   reason: Reason,
   start: List<Text> = [],
   stop: List<Text> = [],
   shortfall: Int = 0,
+  probe_alarm: Bool = false,
+  critical_alarm: Bool = false,
+}
+
+fn outcome_of(plan: Plan) -> Outcome {
+  Outcome {
+    verdict: plan.verdict,
+    reason: plan.reason,
+    start: plan.start.keys(),
+    stop: plan.stop.keys(),
+    shortfall: plan.shortfall,
+    probe_alarm: plan.probe_alarm,
+    critical_alarm: plan.critical_alarm,
+  }
 }
 
 // Makes a plan, confirms it at once and returns what it said.
@@ -76,13 +92,22 @@ pub fn carry_out(
   forecast: Forecast? = none,
 ) -> Outcome {
   plan = pond.plan(status(pond, oxygen, at), () => forecast)
-  outcome = Outcome {
-    reason: plan.reason,
-    start: plan.start.keys(),
-    stop: plan.stop.keys(),
-    shortfall: plan.shortfall,
-  }
-
+  outcome = outcome_of(plan)
   pond.confirm(take plan, at)
+  outcome
+}
+
+// Makes a plan, cancels it and returns what it said. Unless `motors` is given, the request has them
+// as the pond last recorded them.
+pub fn plan_and_cancel(
+  edit pond: Pond,
+  oxygen: Oxygen?,
+  at: MonotonicTime,
+  motors: Map<Text, MotorState>? = none,
+) -> Outcome {
+  request = status(pond, oxygen, at)
+  plan = pond.plan(Status { ..request, motors: motors else request.motors }, no_forecast)
+  outcome = outcome_of(plan)
+  pond.cancel(take plan)
   outcome
 }

@@ -1,6 +1,7 @@
-import ../aeration { Aerator, Pond }
+import ../aeration { Pond }
 import ./helpers {
-  aerator, carry_out, early_start, minute, no_forecast, pond_with, states, status, thresholds,
+  Setup, aerator, carry_out, early_start, minute, no_forecast, plan_and_cancel, pond_with, states,
+  status, thresholds,
 }
 
 test "a switch is timed from when it's confirmed" {
@@ -14,16 +15,14 @@ test "a switch is timed from when it's confirmed" {
 test "a cancelled plan leaves the record alone, and can be made again at once" {
   var pond = pond_with([:running, :stopped, :stopped])
   before = copy pond.motors
-  plan = pond.plan(status(pond, 9, minute(10)), no_forecast)
-  pond.cancel(take plan)
+  _ = plan_and_cancel(edit pond, 9, minute(10))
   expect pond.motors == before
   expect carry_out(edit pond, 9, minute(10)).stop == ["a"]
 }
 
 test "a plan that was half done is cancelled, and the motors are reported" {
   var pond = pond_with([:stopped; 3])
-  plan = pond.plan(status(pond, 3, minute(10)), no_forecast)
-  pond.cancel(take plan)
+  _ = plan_and_cancel(edit pond, 3, minute(10))
   pond.report(states([:running, :unavailable, :stopped]), minute(11))
   expect carry_out(edit pond, 3, minute(11)).start == ["c"]
   expect carry_out(edit pond, 9, minute(20)).stop == []
@@ -49,19 +48,13 @@ test "a plan can't be confirmed on another pond" {
 
 test "after a start is cancelled, the next plan tries another aerator" {
   var pond = pond_with([:stopped; 3])
-  plan = pond.plan(status(pond, 3.5, minute(10)), no_forecast)
-  expect plan.start.keys() == ["a"]
-  pond.cancel(take plan)
+  expect plan_and_cancel(edit pond, 3.5, minute(10)).start == ["a"]
   expect carry_out(edit pond, 3.5, minute(10)).start == ["b"]
 }
 
 test "a start at the clock's earliest time counts as a turn" {
   earliest = MonotonicTime.distant_past()
-  aerators = ["a", "b", "c"].map(name => Aerator { name, min_run: 0s, min_rest: 0s })
-  var pond = Pond("north", thresholds, early_start, aerators)
-  pond.report(states([:stopped; 3]), earliest)
-  plan = pond.plan(status(pond, 3.5, earliest), no_forecast)
-  expect plan.start.keys() == ["a"]
-  pond.cancel(take plan)
+  var pond = pond_with([:stopped; 3], earliest, Setup { min_run: 0s, min_rest: 0s })
+  expect plan_and_cancel(edit pond, 3.5, earliest).start == ["a"]
   expect carry_out(edit pond, 3.5, minute(10)).start == ["b"]
 }

@@ -1,6 +1,6 @@
-import ../aeration { DropoutTime, EarlyStart, MotorState, Pond, Status, Thresholds }
+import ../aeration { DropoutTime, EarlyStart, MotorState, Pond, Thresholds }
 import ./helpers {
-  aerator, early_start, minute, no_forecast, pond_with, states, status, thresholds, usual_watch,
+  aerator, early_start, minute, plan_and_cancel, pond_with, states, thresholds, usual_watch,
 }
 
 test "a pond that couldn't be controlled is refused" {
@@ -55,8 +55,7 @@ test "a report that's refused changes nothing" {
 }
 
 fn refusal_of_plan(edit pond: Pond, motors: Map<Text, MotorState>, at: MonotonicTime) -> Text? {
-  plan = pond.plan(Status { ..status(pond, 3, at), motors }, no_forecast) catch e { return "{e}" }
-  pond.cancel(take plan)
+  _ = plan_and_cancel(edit pond, 3, at, motors) catch e { return "{e}" }
   none
 }
 

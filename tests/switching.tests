@@ -25,13 +25,15 @@ test "even a collapse waits for the minimum rest, and the plan says what's missi
   var pond = pond_with([:running, :running, :stopped])
   expect carry_out(edit pond, 9, minute(10)).stop == ["a", "b"]
   expect carry_out(edit pond, 0, minute(14))
-    == Outcome { reason: :low_oxygen, start: ["c"], shortfall: 2 }
-  expect carry_out(edit pond, 0, minute(15)) == Outcome { reason: :low_oxygen, start: ["a", "b"] }
+    == Outcome { reason: :low_oxygen, start: ["c"], shortfall: 2, critical_alarm: true }
+  expect carry_out(edit pond, 0, minute(15))
+    == Outcome { reason: :low_oxygen, start: ["a", "b"], critical_alarm: true }
 }
 
 test "a new pond's motors rest from their first report" {
   var pond = pond_with([:stopped; 3], minute(100))
-  expect carry_out(edit pond, 1, minute(104)) == Outcome { reason: :low_oxygen, shortfall: 3 }
+  expect carry_out(edit pond, 1, minute(104))
+    == Outcome { reason: :low_oxygen, shortfall: 3, critical_alarm: true }
   expect carry_out(edit pond, 1, minute(105)).start == ["a", "b", "c"]
 }
 
@@ -43,8 +45,13 @@ test "another aerator stands in for one that drops out" {
 
 test "a failed probe calls for every aerator" {
   var pond = pond_with([:running, :unavailable, :stopped])
-  expect carry_out(edit pond, none, minute(20))
-    == Outcome { reason: :no_reading, start: ["c"], shortfall: 1 }
+  expect carry_out(edit pond, none, minute(20)) == Outcome {
+    verdict: :missing,
+    reason: :no_reading,
+    start: ["c"],
+    shortfall: 1,
+    probe_alarm: true,
+  }
 }
 
 test "aerators take turns to start first" {
