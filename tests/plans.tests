@@ -1,7 +1,5 @@
-import ../aeration { Pond }
 import ./helpers {
-  Setup, aerator, carry_out, early_start, minute, no_forecast, plan_and_cancel, pond_with, states,
-  status, thresholds,
+  Setup, carry_out, minute, no_forecast, plan_and_cancel, pond_with, states, status,
 }
 
 test "a switch is timed from when it's confirmed" {
@@ -36,12 +34,13 @@ test "a pond takes no report and makes no plan while one is open" {
   pond.cancel(take plan)
 }
 
-test "a plan can't be confirmed on another pond" {
+// mistakes.tests goes on to confirm and cancel such a plan, which has to panic.
+test "a pond isn't waiting for another pond's plan, even for the same switches" {
   var north = pond_with([:stopped; 3])
-  var south = Pond("south", thresholds, early_start, [aerator("a"), aerator("b"), aerator("c")])
+  var south = pond_with([:stopped; 3], setup: Setup { name: "south" })
   north_plan = north.plan(status(north, 3, minute(10)), no_forecast)
   south_plan = south.plan(status(south, 3, minute(10)), no_forecast) catch e { panic("{e}") }
-  expect not south.is_waiting_for(north_plan)
+  expect north.is_waiting_for(north_plan) and not south.is_waiting_for(north_plan)
   north.cancel(take north_plan)
   south.cancel(take south_plan)
 }
