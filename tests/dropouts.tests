@@ -189,6 +189,16 @@ test "a motor that trips on starting doesn't get the clock from an earlier dropo
   expect pond.motors["a"].since == minute(1)
 }
 
+test "a service doesn't give back the clock of a motor that a cancelled plan asked for" {
+  var pond = pond_with([:stopped; 2], minute(-60), fully_equipped)
+  expect plan_and_cancel(edit pond, 1.5, minute(0)) == starts(["a", "b"])
+  pond.probe_serviced()
+  pond.report(states([:unavailable, :stopped]), minute(0))
+  pond.report(states([:stopped; 2]), minute(1))
+  expect carry_out(edit pond, 1.5, minute(1)) == starts(["b"], shortfall: 1)
+  expect carry_out(edit pond, 1.5, minute(16)) == starts(["a"])
+}
+
 test "a motor that a confirmed plan started keeps its clock" {
   var pond = pond_with([:stopped; 2], minute(-60), fully_equipped)
   expect carry_out(edit pond, 1.5, minute(0)) == starts(["a", "b"])

@@ -1,6 +1,7 @@
 import ../aeration { EarlyStart, Forecast, MotorState, Oxygen, Pond }
 import ./helpers {
-  Outcome, aerator, carry_out, early_start, minute, pond_with, status, thresholds, wall_minute,
+  Outcome, aerator, carry_out, early_start, fully_equipped, minute, pond_with, status, thresholds,
+  wall_minute,
 }
 
 // This night is only just calm and warm enough.
@@ -27,6 +28,17 @@ test "a forecast counts only during its own night" {
   var pond = pond_with([:stopped; 3])
   at = each(minute(60) - 1us, minute(600), minute(100) + 24h)
   expect carry_out(edit pond, 5, at, tonight) == Outcome { reason: :between_thresholds }
+}
+
+test "a forecast whose dawn is before its dusk starts nothing" {
+  var pond = pond_with([:stopped; 2], minute(-60), fully_equipped)
+  (dawn, outcome) = each(
+    (-960, Outcome { reason: :between_thresholds }),
+    (480, Outcome { reason: :calm_warm_night, start: ["a"] }),
+  )
+
+  forecast = Forecast { ..tonight, dusk: wall_minute(-120), dawn: wall_minute(dawn) }
+  expect carry_out(edit pond, 5, minute(0), forecast) == outcome
 }
 
 test "an early start waits for the minimum rest" {

@@ -7,7 +7,8 @@ pub const thresholds = Thresholds { critical: 2, low: 4, high: 7 }
 pub const early_start = EarlyStart { max_wind: 2, min_temperature: 24, aerators: 2, below: 6 }
 pub const usual_watch = ProbeWatch(jump: 1, band: 0.02, stuck_time: 60m, grace: 15m)
 
-pub fn minute(n: Int) -> MonotonicTime { MonotonicTime.distant_past() + 1h + n * 1m }
+// No time is before the distant past, so minute 0 is a day later, to leave room for earlier ones.
+pub fn minute(n: Int) -> MonotonicTime { MonotonicTime.distant_past() + 24h + n * 1m }
 
 // What the wall clock says at that minute.
 pub fn wall_minute(n: Int) -> Moment { Moment.epoch() + n * 1m }

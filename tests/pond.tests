@@ -1,6 +1,7 @@
-import ../aeration { DropoutTime, EarlyStart, MotorState, Pond, Thresholds }
+import ../aeration { Aerator, DropoutTime, EarlyStart, MotorState, Pond, Thresholds }
 import ./helpers {
-  aerator, early_start, minute, plan_and_cancel, pond_with, states, thresholds, usual_watch,
+  aerator, early_start, fully_equipped, minute, plan_and_cancel, pond_with, states, thresholds,
+  usual_watch,
 }
 
 test "a pond that couldn't be controlled is refused" {
@@ -20,6 +21,21 @@ test "an early start that the pond couldn't make is refused" {
   bad_count = EarlyStart { ..early_start, aerators: each(0, 3) }
   expect Pond("north", thresholds, bad_count, aerators) fails :early_count_out_of_range
   expect Pond("north", thresholds, EarlyStart { ..early_start, below: 7 }, aerators) succeeds
+}
+
+fn refusal_of_setup(levels: Thresholds, early_count: Int, aerators: [Aerator]) -> Text? {
+  early = EarlyStart { ..early_start, aerators: early_count }
+  _ = Pond("north", levels, early, aerators) catch e { return "{e}" }
+  none
+}
+
+test "a pond with two bad settings is refused for the first" {
+  twins = [aerator("a"), aerator("a")]
+  expect refusal_of_setup(Thresholds { ..thresholds, high: 3 }, 1, [])
+    == "the thresholds must be in the order critical < low < high"
+  expect refusal_of_setup(thresholds, 3, twins)
+    == "an early start must be of at least one aerator, and at most all"
+  expect refusal_of_setup(thresholds, 1, twins) == "two aerators are named a"
 }
 
 test "a pond has a probe watch only if it's given one" {
@@ -68,4 +84,14 @@ test "a request for a plan is refused as a report is, and says why" {
   expect refusal_of_plan(edit pond, motors, minute(1)) == "the pond has no aerator named d"
   motors.retain((name, _) => name < "c")
   expect refusal_of_plan(edit pond, motors, minute(1)) == "the report doesn't give the state of c"
+}
+
+test "a report with two faults is refused for the first" {
+  var pond = pond_with([:stopped; 2], minute(-60), fully_equipped)
+  motors = Map<Text, MotorState>.of_pairs([("a", :stopped), ("c", :stopped)])
+  expect pond.report(motors, minute(-120)) fails :out_of_order
+  expect pond.report(motors, minute(1)) fails :unknown_aerator("c")
+  expect refusal_of_plan(edit pond, motors, minute(-120))
+    == "the report is older than the pond's last one"
+  expect refusal_of_plan(edit pond, motors, minute(1)) == "the pond has no aerator named c"
 }

@@ -1,5 +1,7 @@
 import ../aeration { MotorState, Pond }
-import ./helpers { Outcome, aerator, carry_out, early_start, minute, pond_with, states, thresholds }
+import ./helpers {
+  Outcome, aerator, carry_out, early_start, fully_equipped, minute, pond_with, states, thresholds,
+}
 
 test "aerators are added as oxygen falls, and stay on until it's high" {
   var pond = pond_with([:stopped; 3])
@@ -41,6 +43,14 @@ test "another aerator stands in for one that drops out" {
   var pond = pond_with([:running, :stopped, :stopped])
   pond.report(states([each(:stopped, :unavailable), :stopped, :stopped]), minute(20))
   expect carry_out(edit pond, 3.5, minute(20)).start == ["b"]
+}
+
+test "between the thresholds, nothing stands in for a motor that trips" {
+  var pond = pond_with([:stopped; 2], minute(-60), fully_equipped)
+  expect carry_out(edit pond, 3.9, minute(0)) == Outcome { reason: :low_oxygen, start: ["a"] }
+  pond.report(states([:unavailable, :stopped]), minute(10))
+  expect carry_out(edit pond, 4.2, minute(10)) == Outcome { reason: :between_thresholds }
+  expect carry_out(edit pond, 3.99, minute(15)) == Outcome { reason: :low_oxygen, start: ["b"] }
 }
 
 test "a failed probe calls for every aerator" {

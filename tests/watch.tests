@@ -1,4 +1,4 @@
-import ../aeration { Forecast, Oxygen, Pond, ProbeWatch, Reason, Status, Verdict }
+import ../aeration { Forecast, MgPerLiter, Oxygen, Pond, ProbeWatch, Reason, Status, Verdict }
 import ./helpers {
   Outcome, Setup, carry_out, fully_equipped, minute, no_forecast, plan_and_cancel, pond_with,
   states, status, wall_minute,
@@ -221,6 +221,29 @@ test "servicing the probe leaves an open plan, the motors and their turns alone"
   expect carry_out(edit pond, 3, minute(10)).start == ["c"]
 }
 
+test "a number just under zero is no reading, and raises no critical alarm" {
+  var pond = pond_with([:stopped; 2], minute(-60), fully_equipped)
+  reading = Oxygen.of(MgPerLiter.units(-1))
+  last_stands_in = Outcome { verdict: :missing, reason: :between_thresholds }
+  expect carry_out(edit pond, 5, minute(0)) == believed(:between_thresholds)
+  expect carry_out(edit pond, reading, minute(5)) == last_stands_in
+  expect carry_out(edit pond, reading, minute(10)) == last_stands_in
+  expect carry_out(edit pond, reading, minute(15)) == blind(:missing, ["a", "b"])
+}
+
+test "a stray low that comes first makes true readings look jumped, until a service" {
+  var pond = pond_with([:stopped; 2], minute(-60), fully_equipped)
+  expect carry_out(edit pond, 0.5, minute(0))
+    == Outcome { reason: :low_oxygen, start: ["a", "b"], critical_alarm: true }
+  expect carry_out(edit pond, 7.7, minute(5))
+    == Outcome { verdict: :jumped, reason: :low_oxygen, critical_alarm: true }
+  expect carry_out(edit pond, 7.7, minute(15)) == blind(:jumped)
+  expect carry_out(edit pond, 7.7, minute(10_080)) == blind(:jumped)
+  pond.probe_serviced()
+  expect carry_out(edit pond, 7.7, minute(10_085))
+    == Outcome { reason: :high_oxygen, stop: ["a", "b"] }
+}
+
 // Returns a pond whose probe has read 7.70 from minute 0 to 75, so both motors have run since 70.
 fn frozen_pond() -> Pond {
   var pond = pond_with([:stopped; 2], minute(-60), fully_equipped)
@@ -262,6 +285,30 @@ test "a stuck reading between two believed ones keeps the stuck level" {
   expect carry_out(edit pond, 6.8, minute(90)) == believed(:between_thresholds)
   expect carry_out(edit pond, 7.7, minute(95))
     == Outcome { verdict: :stuck, reason: :between_thresholds }
+}
+
+test "only believed readings count toward forgetting the stuck level" {
+  var pond = frozen_pond()
+  expect carry_out(edit pond, 6.9, minute(80)) == believed(:between_thresholds)
+  expect carry_out(edit pond, none, minute(85)).verdict == :missing
+  expect carry_out(edit pond, 9.9, minute(90)).verdict == :jumped
+
+  has_second_believed = each(false, true)
+  if has_second_believed {
+    expect carry_out(edit pond, 6.8, minute(95)) == believed(:between_thresholds)
+    expect carry_out(edit pond, 7.7, minute(100))
+      == Outcome { reason: :high_oxygen, stop: ["a", "b"] }
+  } else {
+    expect carry_out(edit pond, 7.7, minute(95)) == blind(:stuck)
+  }
+}
+
+test "a new stuck level replaces the old" {
+  var pond = frozen_pond()
+  expect carry_out(edit pond, 6.9, minute(80)) == believed(:between_thresholds)
+  expect carry_out(edit pond, 6.9, minute(140)) == blind(:stuck)
+  expect carry_out(edit pond, 7.7, minute(145))
+    == Outcome { reason: :high_oxygen, stop: ["a", "b"] }
 }
 
 test "a service makes a pond forget its stuck level" {
