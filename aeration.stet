@@ -5,8 +5,8 @@ pub module
 // A crash in the control program would leave every pond unwatched.
 must not panic
 
-import ./dropout
-import ./motor
+import ./dropout { Dropouts }
+import ./motor { Switches }
 import ./night
 import ./oxygen
 import ./probe { History, Judgment }
@@ -43,20 +43,19 @@ pub unique type Pond {
   // When a plan last asked for each aerator to start, whether or not that plan was carried out.
   last_asked: Map<Text, MonotonicTime> = Map(),
 
-  // Each motor's record from just before its latest dropout, if it has a clock to keep. This isn't
-  // a field of Motor, since a program whose pattern names all of those would no longer compile.
-  before_dropout: Map<Text, Motor> = Map(),
-
+  dropouts: Dropouts = Dropouts(),
   history: History = History {},
 
-  // What the latest plan switches, until it's confirmed or a report shows what became of it.
-  planned_start: Set<Text> = Set(),
-  planned_stop: Set<Text> = Set(),
+  // What the open plan switches, which tells it from the plan of a pond with the same name.
+  open_switches: Switches = Switches {},
 }
   claim @thresholds.are_in_order() and @thresholds.low < @early_start.below <= @thresholds.high
   claim 1 <= @early_start.aerators <= @motors.size
   claim every _, motor in @motors { motor.since <= @reported_at }
-  claim every _, motor in @before_dropout { motor.since <= @reported_at }
+  claim @dropouts.has_no_clock_after(@reported_at)
+  claim if @has_open_plan {
+    every name: Text { not @dropouts.was_in_cancelled_plan(name) }
+  }
   claim every pub method {
     @name == old @name
       and @thresholds == old @thresholds
@@ -70,7 +69,7 @@ pub unique type Pond {
   claim every pub method except [plan] { identical(@last_asked, old @last_asked) }
 
   // Only a report begins a dropout.
-  claim every pub method except [report, plan] { identical(@before_dropout, old @before_dropout) }
+  claim every pub method except [report, plan] { @dropouts.has_same_clocks(old @dropouts) }
 
   // A reading counts however its plan ends.
   claim every pub method except [plan, probe_serviced] { @history == old @history }
@@ -161,7 +160,7 @@ pub fn Pond.new(
     every aerator in aerators {
       result.last_turn(aerator.name) is none
         and result.clock_to_keep(aerator.name) is none
-        and not result.may_be_switched(aerator.name)
+        and not result.was_in_cancelled_plan(aerator.name)
     }
   }
 
@@ -211,9 +210,7 @@ pub fn Pond.new(
 }
 
 // Records the state of every motor in the pond. One that has changed, whoever switched it, begins
-// its minimum run or rest at `at`. But one that's back from a dropout that was shorter than the
-// dropout time, in the state that it left in, keeps its clock, unless that dropout began at the
-// first report after a cancelled plan that asked to switch it.
+// its minimum run or rest at `at`, unless it keeps its clock through a dropout (see dropout.stet).
 pub fn Pond.report(edit self, states: Map<Text, MotorState>, at: MonotonicTime) fails ReportError {
   claim succeeds == (old self).accepts(states, at)
   claim if fails { identical(self, old self) }
@@ -227,7 +224,7 @@ pub fn Pond.report(edit self, states: Map<Text, MotorState>, at: MonotonicTime) 
   }
 
   claim if succeeds {
-    every name: Text { not @may_be_switched(name) }
+    every name: Text { not @was_in_cancelled_plan(name) }
   }
 
   // A refusal names a real fault.
@@ -247,7 +244,7 @@ pub fn Pond.report(edit self, states: Map<Text, MotorState>, at: MonotonicTime) 
   }
 
   for name, edit motor in @motors {
-    invariant every _, kept in @before_dropout { kept.since <= old @reported_at }
+    invariant @dropouts.has_no_clock_after(old @reported_at)
     invariant every other, _ in old @motors {
       if _rest.has(other) {
         @clock_to_keep(other) == (old self).clock_to_keep(other)
@@ -256,30 +253,11 @@ pub fn Pond.report(edit self, states: Map<Text, MotorState>, at: MonotonicTime) 
       }
     }
 
-    state = states[name]
-    if state == motor.state { continue }
-    if state is :unavailable and @dropout_time > 0s {
-      // A cancelled plan may have switched it, and then the record's clock is too old.
-      if @planned_start.has(name) or @planned_stop.has(name) {
-        _ = @before_dropout.swap_remove(name)
-      } else {
-        @before_dropout[name] = motor
-      }
-    }
-
-    // A motor that's back in the other state was switched while it was away, perhaps just now.
-    if motor.is_briefly_away(at, @dropout_time)
-        and @before_dropout.get(name) is some(before)
-        and before.state == state {
-      motor.record(state, before.since)
-    } else {
-      motor.record(state, at)
-    }
+    @dropouts.record(name, edit motor, states[name], at, @dropout_time)
   }
 
+  @dropouts.report_ended()
   @reported_at = at
-  @planned_start.clear()
-  @planned_stop.clear()
 }
 
 // Records the motors' states as `report` does, and then decides which of them to switch. If the
@@ -325,9 +303,7 @@ pub fn Pond.plan(edit self, status: Status, lookup: readonly fn() -> Forecast?) 
   }
 
   claim if succeeds {
-    every name: Text {
-      @may_be_switched(name) == (result.start.has(name) or result.stop.has(name))
-    }
+    every name: Text { not @was_in_cancelled_plan(name) }
   }
 
   // No plan for other switches can be confirmed or cancelled in this one's place, whoever made it.
@@ -471,7 +447,7 @@ pub fn Pond.confirm(edit self, take plan: Plan, at: MonotonicTime) {
   require @is_waiting_for(plan), at >= plan.made_at
 
   claim not @has_open_plan and @reported_at == at and @motors.size == old @motors.size
-  claim every name: Text { not @may_be_switched(name) }
+  claim every name: Text { not @was_in_cancelled_plan(name) }
   claim every name, before in old @motors {
     @motors.get(name) is some(motor)
       and motor.follows(before, at)
@@ -495,9 +471,7 @@ pub fn Pond.confirm(edit self, take plan: Plan, at: MonotonicTime) {
   }
 
   @reported_at = at
-  @has_open_plan = false
-  @planned_start.clear()
-  @planned_stop.clear()
+  @close_plan()
 }
 
 // Drops the plan, and leaves the record as it was. If some of the plan was carried out, follow this
@@ -509,11 +483,17 @@ pub fn Pond.cancel(edit self, take plan: Plan) {
 
   claim not @has_open_plan and @reported_at == old @reported_at and identical(@motors, old @motors)
   claim every name: Text {
-    @may_be_switched(name) == ((old plan.start).has(name) or (old plan.stop).has(name))
+    @was_in_cancelled_plan(name) == ((old plan.start).has(name) or (old plan.stop).has(name))
   }
 
-  Plan { .. } = take plan
+  Plan { start, stop, .. } = take plan
+  @close_plan()
+  @dropouts.plan_cancelled(Switches { start, stop })
+}
+
+fn Pond.close_plan(edit self) {
   @has_open_plan = false
+  @open_switches.clear()
 }
 
 // Says that the probe has been serviced, so that its next reading is believed, whatever it is. This
@@ -531,8 +511,8 @@ pub fn Pond.is_waiting_for(self, plan: Plan) -> Bool {
   @has_open_plan
     and plan.pond == @name
     and plan.made_at == @reported_at
-    and plan.start == @planned_start
-    and plan.stop == @planned_stop
+    and plan.start == @open_switches.start
+    and plan.stop == @open_switches.stop
 }
 
 pub fn Pond.running_count(self) -> Size {
@@ -558,6 +538,9 @@ fn Pond.needs_forecast(self, judgment: Judgment) -> Bool {
 fn ask(lookup: readonly fn() -> Forecast?) -> Forecast? { lookup() }
 
 fn Pond.open_plan(edit self, status: Status, judgment: Judgment, forecast: Forecast?) -> Plan {
+  // The request's report has ended any doubt about an earlier plan.
+  proved require every name: Text { not @was_in_cancelled_plan(name) }
+
   (reason, wanted) = @demand(judgment, forecast, status.wall_clock)
   needed = max(wanted - @running_count(), 0)
   start = @choose_starts(needed)
@@ -565,8 +548,7 @@ fn Pond.open_plan(edit self, status: Status, judgment: Judgment, forecast: Forec
   stop = if may_stop { @choose_stops() } else { Set<Text>() }
   for name in start { @last_asked[name] = status.at }
   @has_open_plan = true
-  @planned_start = start
-  @planned_stop = stop
+  @open_switches = Switches { start, stop }
   Plan {
     pond: @name,
     made_at: status.at,
@@ -701,14 +683,14 @@ pub spec fn Pond.starts_all_it_may(self, plan: Plan) -> Bool {
   }
 }
 
-// The latest plan asked to switch this motor, and there's been no `confirm` or report since.
-pub spec fn Pond.may_be_switched(self, name: Text) -> Bool {
-  @planned_start.has(name) or @planned_stop.has(name)
+// A cancelled plan asked to switch this motor, and there's been no report since.
+pub spec fn Pond.was_in_cancelled_plan(self, name: Text) -> Bool {
+  @dropouts.was_in_cancelled_plan(name)
 }
 
 // The motor's record from just before its latest dropout. It's none if the motor has never dropped
 // out, if a cancelled plan may have just switched it, or if the pond has no dropout time.
-pub spec fn Pond.clock_to_keep(self, name: Text) -> Motor? { @before_dropout.get(name) }
+pub spec fn Pond.clock_to_keep(self, name: Text) -> Motor? { @dropouts.clock_to_keep(name) }
 
 // What a motor's rest or run is counted from, once it's been reported in this state.
 pub spec fn Pond.clock_for(
@@ -718,9 +700,7 @@ pub spec fn Pond.clock_for(
   at: MonotonicTime,
 ) -> MonotonicTime {
   motor = @motors.get(name) else return at
-  if state == motor.state { return motor.since }
-  if motor.state != :unavailable or at - motor.since >= @dropout_time { return at }
-  if @clock_to_keep(name) is some(kept) and kept.state == state { kept.since } else { at }
+  @dropouts.clock_for(name, motor, state, at, @dropout_time)
 }
 
 // Every motor is in the state that was reported for it, and has the clock that goes with that.
@@ -748,11 +728,7 @@ spec fn Pond.has_recorded_motor(
     and recorded.min_rest == motor.min_rest
     and recorded.since == before.clock_for(name, recorded.state, at)
     and @clock_to_keep(name)
-      == if @dropout_time > 0s and recorded.state == :unavailable and motor.state != :unavailable {
-        if before.may_be_switched(name) { none } else { motor }
-      } else {
-        before.clock_to_keep(name)
-      }
+      == before.dropouts.next_clock_to_keep(name, motor, recorded.state, @dropout_time)
 }
 
 // Every motor is in the state that was reported for it, and every change restarted a clock. That's

@@ -9,14 +9,24 @@ pub data Aerator { name: Text, min_run: MinimumTime, min_rest: MinimumTime }
 // switched, and isn't counted on for air.
 pub type MotorState = running | stopped | unavailable
 
+// The names of the motors that a plan starts and stops.
+internal data Switches { start: Set<Text> = Set(), stop: Set<Text> = Set() }
+
+internal fn Switches.has(self, name: Str) -> Bool { @start.has(name) or @stop.has(name) }
+
+internal fn Switches.clear(edit self) {
+  @start.clear()
+  @stop.clear()
+}
+
 pub type Motor {
   pub readonly min_run: MinimumTime,
   pub readonly min_rest: MinimumTime,
   pub readonly state: MotorState,
 
   // When the motor was first reported in this state. The change itself may have been earlier, but
-  // not later, so a time that's counted from here is never too short. A motor that keeps its clock
-  // through a dropout gets back the time that it had before.
+  // not later, so a time that's counted from here is never too short. dropout.stet says when a
+  // motor that was out of reach gets back the time that it had before.
   pub readonly since: MonotonicTime,
 }
 
@@ -38,14 +48,16 @@ pub fn Motor.may_stop(self, now: MonotonicTime) -> Bool {
   @state is :running and now - @since >= @min_run
 }
 
-internal fn Motor.is_briefly_away(self, now: MonotonicTime, dropout_time: Duration) -> Bool {
-  @state is :unavailable and now - @since < dropout_time
-}
-
 internal fn Motor.record(edit self, state: MotorState, at: MonotonicTime) {
   if state == @state { return }
   @state = state
   @since = at
+}
+
+// Goes back to a rest or run that began at `since`.
+internal fn Motor.resume(edit self, state: MotorState, since: MonotonicTime) {
+  @state = state
+  @since = since
 }
 
 // Claims use these two in place of `may_start` and `may_stop`, so that a slip in those is caught.

@@ -28,13 +28,13 @@ type Logbook {
   counted_from: MonotonicTime = MonotonicTime.distant_past(),
 
   // A cancelled plan asked to switch it, and there's been no report since.
-  may_be_switched: Bool = false,
+  was_in_cancelled_plan: Bool = false,
 }
 
 fn Logbook.write(edit self, state: MotorState, at: MonotonicTime) {
   // If it went away before anyone saw what that plan did, either state counts as a new switch.
-  if @may_be_switched and state is :unavailable { @last_seen = none }
-  @may_be_switched = false
+  if @was_in_cancelled_plan and state is :unavailable { @last_seen = none }
+  @was_in_cancelled_plan = false
 
   if state == @state { return }
   @state = state
@@ -61,7 +61,8 @@ fn Logbook.matches(self, motor: Motor) -> Bool {
 pub fn motor_is_protected(edit pond: Pond, watched: Aerator, steps: [Step]) -> Bool {
   // This is how `Pond.new` leaves it.
   require not pond.has_open_plan, pond.motors.get(watched.name) == Motor(watched)
-  proved require pond.clock_to_keep(watched.name) is none and not pond.may_be_switched(watched.name)
+  proved require pond.clock_to_keep(watched.name) is none
+    and not pond.was_in_cancelled_plan(watched.name)
 
   claim result
 
@@ -73,9 +74,9 @@ pub fn motor_is_protected(edit pond: Pond, watched: Aerator, steps: [Step]) -> B
       and motor.min_rest == watched.min_rest
       and log.matches(motor)
     invariant log.switched_at <= log.counted_from <= pond.reported_at
-    invariant log.may_be_switched == pond.may_be_switched(name)
+    invariant log.was_in_cancelled_plan == pond.was_in_cancelled_plan(name)
     invariant if log.state is not :unavailable { log.last_seen == log.state }
-    invariant if log.state is :unavailable { not log.may_be_switched }
+    invariant if log.state is :unavailable { not log.was_in_cancelled_plan }
     invariant if log.state is :unavailable and log.dropout_time > 0s {
       if pond.clock_to_keep(name) is some(kept) {
         log.last_seen == kept.state and kept.since == log.counted_from
@@ -108,7 +109,7 @@ pub fn motor_is_protected(edit pond: Pond, watched: Aerator, steps: [Step]) -> B
           }
           :cancel => {
             pond.cancel(take plan)
-            log.may_be_switched = starts or stops
+            log.was_in_cancelled_plan = starts or stops
           }
         }
 

@@ -108,8 +108,9 @@ done
 refused 'copying a pond' unmet-trait '' "$cancel; _ = copy pond"
 for edit in 'name = "south"' 'thresholds.low = 3' 'early_start.aerators = 1' 'motors.clear()' \
   'reported_at = status.at' 'has_open_plan = false' 'last_asked.clear()' \
-  'planned_start.clear()' 'planned_stop.clear()' 'watch = none' \
-  'history.last_believed = none' 'dropout_time = 1h' 'before_dropout.clear()'; do
+  'open_switches.start.clear()' 'open_switches.stop.clear()' 'watch = none' \
+  'history.last_believed = none' 'dropout_time = 1h' 'dropouts.before_dropout.clear()' \
+  'dropouts.cancelled.start.clear()'; do
   refused "pond.$edit" private-field '' "$cancel; pond.$edit"
 done
 
