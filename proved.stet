@@ -172,7 +172,7 @@ fn air_called_for(edit pond: Pond, status: Status, forecast: Forecast?) -> Int f
   }
 
   claim if succeeds and planned_for is none { result == pond.motors.size }
-  claim if succeeds { pond.has_recorded(old pond, status.motors, status.at) }
+  claim if succeeds { pond.follows_report(old pond, status.motors, status.at) }
 
   claim pond.motors.keys() == old pond.motors.keys()
   claim pond.thresholds == old pond.thresholds and pond.early_start == old pond.early_start

@@ -83,17 +83,18 @@ pub spec fn Pond.clock_for(
 }
 
 // Every motor is in the state that was reported for it, and has the clock that goes with that.
-pub spec fn Pond.has_recorded(
+pub spec fn Pond.follows_report(
   self,
   before: Pond,
   states: Map<Text, MotorState>,
   at: MonotonicTime,
 ) -> Bool {
   @motors.size == before.motors.size
-    and every name, _ in before.motors { @has_recorded_motor(before, name, states, at) }
+    and every name, _ in before.motors { @has_right_state_and_clock(before, name, states, at) }
 }
 
-spec fn Pond.has_recorded_motor(
+// One motor's share of `follows_report`.
+spec fn Pond.has_right_state_and_clock(
   self,
   before: Pond,
   name: Text,
@@ -112,7 +113,7 @@ spec fn Pond.has_recorded_motor(
 
 // Every motor is in the state that was reported for it, and every change restarted a clock. That's
 // all there is to a report in a pond with no dropout time.
-pub spec fn is_recorded(
+pub spec fn every_change_restarts_its_clock(
   before: Map<Text, Motor>,
   after: Map<Text, Motor>,
   states: Map<Text, MotorState>,

@@ -51,11 +51,11 @@ pub fn Pond.plan(edit self, status: Status, lookup: readonly fn() -> Forecast?) 
   claim if succeeds {
     @is_waiting_for(result)
       and @reported_at == status.at
-      and @has_recorded(old self, status.motors, status.at)
+      and @follows_report(old self, status.motors, status.at)
   }
 
   claim if succeeds and @dropout_time == 0s {
-    is_recorded(old @motors, @motors, status.motors, status.at)
+    every_change_restarts_its_clock(old @motors, @motors, status.motors, status.at)
   }
 
   // A motor that's unavailable is never switched, and only those reported running count for air.

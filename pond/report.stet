@@ -21,10 +21,13 @@ pub fn Pond.report(edit self, states: Map<Text, MotorState>, at: MonotonicTime) 
   claim succeeds == (old self).accepts(states, at)
   claim if fails { identical(self, old self) }
   claim if succeeds {
-    not @has_open_plan and @reported_at == at and @has_recorded(old self, states, at)
+    not @has_open_plan and @reported_at == at and @follows_report(old self, states, at)
   }
 
-  claim if succeeds and @dropout_time == 0s { is_recorded(old @motors, @motors, states, at) }
+  claim if succeeds and @dropout_time == 0s {
+    every_change_restarts_its_clock(old @motors, @motors, states, at)
+  }
+
   claim if succeeds {
     every name, motor in @motors { states.get(name) == motor.state }
   }
@@ -55,7 +58,7 @@ pub fn Pond.report(edit self, states: Map<Text, MotorState>, at: MonotonicTime) 
       if _rest.has(other) {
         @clock_to_keep(other) == (old self).clock_to_keep(other)
       } else {
-        @has_recorded_motor(old self, other, states, at)
+        @has_right_state_and_clock(old self, other, states, at)
       }
     }
 
