@@ -52,13 +52,20 @@ pub unique type Pond {
   // What the open plan switches, which tells it from the plan of a pond with the same name.
   open_switches: Switches = Switches {},
 }
+  // The settings are ones that `Pond.new` accepts.
   claim @thresholds.are_in_order() and @thresholds.low < @early_start.below <= @thresholds.high
   claim 1 <= @early_start.aerators <= @motors.size
+
+  // No rest or run is counted from a time that's still to come.
   claim every _, motor in @motors { motor.since <= @reported_at }
   claim @dropouts.has_no_clock_after(@reported_at)
+
+  // A request for a plan is a report, so it settles what became of a cancelled one.
   claim if @has_open_plan {
     every name: Text { not @dropouts.was_in_cancelled_plan(name) }
   }
+
+  // The settings never change.
   claim every pub method {
     @name == old @name
       and @thresholds == old @thresholds

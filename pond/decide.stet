@@ -19,7 +19,7 @@ fn Pond.needs_forecast(self, judgment: Judgment) -> Bool {
 fn ask(lookup: readonly fn() -> Forecast?) -> Forecast? { lookup() }
 
 fn Pond.open_plan(edit self, status: Status, judgment: Judgment, forecast: Forecast?) -> Plan {
-  // The request's report has ended any doubt about an earlier plan.
+  // The request's report has settled what became of any cancelled plan.
   proved require every name: Text { not @was_in_cancelled_plan(name) }
 
   (reason, wanted) = @demand(judgment, forecast, status.wall_clock)

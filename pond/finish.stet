@@ -8,6 +8,7 @@ part of aeration
 pub fn Pond.confirm(edit self, take plan: Plan, at: MonotonicTime) {
   require @is_waiting_for(plan), at >= plan.made_at
 
+  // The record has just the plan's switches, each timed from `at` (rules 1 and 5 in NOTES.md).
   claim not @has_open_plan and @reported_at == at and @motors.size == old @motors.size
   claim every name: Text { not @was_in_cancelled_plan(name) }
   claim every name, before in old @motors {
@@ -43,6 +44,7 @@ pub fn Pond.confirm(edit self, take plan: Plan, at: MonotonicTime) {
 pub fn Pond.cancel(edit self, take plan: Plan) {
   require @is_waiting_for(plan)
 
+  // The record is as it was, but any of the plan's motors may have been switched (rules 1 and 5).
   claim not @has_open_plan and @reported_at == old @reported_at and identical(@motors, old @motors)
   claim every name: Text {
     @was_in_cancelled_plan(name) == ((old plan.start).has(name) or (old plan.stop).has(name))

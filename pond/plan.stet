@@ -1,4 +1,5 @@
 // Asking for a plan, and all that a plan promises. decide.stet has the steps that work it out.
+// The rules' numbers are those in NOTES.md.
 
 part of aeration
 
@@ -44,40 +45,30 @@ pub fn Pond.plan(edit self, status: Status, lookup: readonly fn() -> Forecast?) 
   // This is the believed reading or its stand-in, or none if there's neither.
   spec planned_for = (old self).oxygen_for(status)
 
+  // --- The record (rule 5) ---
+
+  // A request is refused just when its report would be, and then changes nothing.
   claim succeeds == (old self).accepts(status.motors, status.at)
   claim if fails { identical(self, old self) }
 
   // The record has what was reported, and nothing of the plan.
   claim if succeeds {
-    @is_waiting_for(result)
-      and @reported_at == status.at
+    @reported_at == status.at
       and @follows_report(old self, status.motors, status.at)
+      and every name: Text { not @was_in_cancelled_plan(name) }
   }
 
+  // With no dropout time, no motor keeps its clock. This stays for the reason that `report` gives.
   claim if succeeds and @dropout_time == 0s {
     every_change_restarts_its_clock(old @motors, @motors, status.motors, status.at)
   }
 
-  // A motor that's unavailable is never switched, and only those reported running count for air.
+  // The plan is open, and is this pond's. The rest is spelled out to check `is_waiting_for` itself.
   claim if succeeds {
-    every name in result.start { status.motors.get(name) == :stopped }
-  }
-
-  claim if succeeds {
-    every name in result.stop { status.motors.get(name) == :running }
-  }
-
-  claim if succeeds {
-    @running_count() == @motors.count((name, _) => status.motors.get(name) == :running)
-  }
-
-  // The plan is open, and is this pond's. This doesn't rest on `is_waiting_for`.
-  claim if succeeds {
-    @has_open_plan and result.pond == @name and result.made_at == status.at
-  }
-
-  claim if succeeds {
-    every name: Text { not @was_in_cancelled_plan(name) }
+    @is_waiting_for(result)
+      and @has_open_plan
+      and result.pond == @name
+      and result.made_at == status.at
   }
 
   // No plan for other switches can be confirmed or cancelled in this one's place, whoever made it.
@@ -87,7 +78,9 @@ pub fn Pond.plan(edit self, status: Status, lookup: readonly fn() -> Forecast?) 
     }
   }
 
-  // No motor is started before its minimum rest is over, or stopped before its minimum run is.
+  // --- Which motors are switched ---
+
+  // No motor is started before its minimum rest is over, or stopped before its run is (rule 1).
   claim if succeeds {
     every name in result.start {
       @motors.get(name) is some(motor) and motor.has_rested(status.at)
@@ -100,29 +93,63 @@ pub fn Pond.plan(edit self, status: Status, lookup: readonly fn() -> Forecast?) 
     }
   }
 
+  // An unavailable motor is never switched, or counted on for air (rule 6). These follow from the
+  // claims above, but stay because they go by the caller's own report, and not by the record.
+  claim if succeeds {
+    (every name in result.start { status.motors.get(name) == :stopped })
+      and every name in result.stop { status.motors.get(name) == :running }
+  }
+
+  claim if succeeds {
+    @running_count() == @motors.count((name, _) => status.motors.get(name) == :running)
+  }
+
+  // Aerators take turns. No rested one is passed over for one whose turn comes later.
+  claim if succeeds {
+    every chosen in result.start {
+      every name, motor in @motors {
+        if motor.has_rested(status.at) and not result.start.has(name) {
+          (old self).goes_before(chosen, name)
+        }
+      }
+    }
+  }
+
+  // Being asked to start is what uses up a turn.
+  claim if succeeds {
+    every name: Text {
+      @last_turn(name)
+        == if result.start.has(name) { status.at } else { (old self).last_turn(name) }
+    }
+  }
+
+  // --- The probe and the alarms ---
+
+  // The reading is judged and remembered as probe.stet defines.
   claim if succeeds { result.verdict == (old self).verdict_for(status) }
   claim if succeeds and @watch is some(watch) {
     @history.follows(old @history, watch, status.oxygen, status.at)
   }
 
-  // While a pond has a stuck level, no reading within the band of it is believed.
+  // No reading within the band of a stuck level is believed (rule 8). This follows from
+  // `verdict_for`, but stays to catch a slip in that.
   claim if succeeds and status.oxygen is some(oxygen) and (old self).is_stuck_near(oxygen) {
     result.verdict is not :believed
   }
 
-  // No verdict can hide a critical reading.
-  claim if succeeds and status.oxygen is some(oxygen) and oxygen <= @thresholds.critical {
-    result.critical_alarm
-  }
-
+  // The probe alarm is raised just when there's no oxygen to go by (rule 7).
   claim if succeeds { result.probe_alarm == (planned_for is none) }
+
+  // A critical reading raises the critical alarm whatever its verdict (rule 9), as does a stand-in.
   claim if succeeds {
     result.critical_alarm
       == ((status.oxygen is some(reading) and reading <= @thresholds.critical)
         or (planned_for is some(oxygen) and oxygen <= @thresholds.critical))
   }
 
-  // Only a believed reading above the high threshold stops a motor, and it stops all that may stop.
+  // --- How much air ---
+
+  // Only a believed reading above high stops a motor, and it stops all that may stop (rule 2).
   claim if succeeds {
     if result.verdict is :believed and status.oxygen is some(oxygen) and oxygen > @thresholds.high {
       result.start.is_empty() and every name, motor in @motors {
@@ -133,11 +160,53 @@ pub fn Pond.plan(edit self, status: Status, lookup: readonly fn() -> Forecast?) 
     }
   }
 
-  // Between the thresholds, only the forecast of a calm, warm night starts a motor.
+  // A plan's starts and its shortfall add up to what's called for and isn't running (rule 4).
+  claim if succeeds and planned_for is some(oxygen) {
+    if result.reason is :calm_warm_night {
+      result.start.size + result.shortfall == @early_start.aerators - @running_count()
+    } else {
+      result.start.size + result.shortfall
+        == max(@thresholds.aerators_for(oxygen, @motors.size) - @running_count(), 0)
+    }
+  }
+
+  // With no oxygen to go by, every aerator is called for (rule 7).
+  claim if succeeds and planned_for is none {
+    result.start.size + result.shortfall == @motors.size - @running_count()
+  }
+
+  // A plan only falls short if it starts every motor that may start (rule 4).
+  claim if succeeds and result.shortfall > 0 { @starts_all_it_may(result) }
+
+  // The next three follow from those sums, but stay because they don't rest on `aerators_for`.
+  // Between the thresholds, only the forecast of a calm, warm night starts a motor (rule 3).
   claim if succeeds and planned_for is some(oxygen) and oxygen >= @thresholds.low {
     result.start.is_empty() or result.reason is :calm_warm_night
   }
 
+  // A pond that's low is never left without air while it has a motor that may start (rule 4).
+  claim if succeeds and planned_for is some(oxygen) and oxygen < @thresholds.low {
+    not result.start.is_empty()
+      or (any _, motor in @motors { motor.state is :running })
+      or every _, motor in @motors { not motor.has_rested(status.at) }
+  }
+
+  // If oxygen is critical or unknown, no motor that may start is left idle (rules 4 and 7).
+  claim if succeeds and (planned_for else 0) <= @thresholds.critical { @starts_all_it_may(result) }
+
+  // --- The forecast and the reason ---
+
+  // The forecast is asked for just when it could add to what's running and what the reading needs.
+  claim if fails or planned_for is none { ask never called }
+  claim if succeeds and planned_for is some(oxygen) {
+    ask.calls.size == Int(
+      oxygen < @early_start.below
+        and @thresholds.aerators_for(oxygen, @motors.size) < @early_start.aerators
+        and @running_count() < @early_start.aerators
+    )
+  }
+
+  // The night is the reason just when the lookup gave a calm, warm one that's under way (rule 3).
   claim if succeeds {
     (result.reason is :calm_warm_night) == any ask(_) returned answer {
       answer is some(forecast)
@@ -150,62 +219,6 @@ pub fn Pond.plan(edit self, status: Status, lookup: readonly fn() -> Forecast?) 
   // Any other reason is that of the reading or its stand-in.
   claim if succeeds and result.reason is not :calm_warm_night {
     result.reason == @reason_for(planned_for)
-  }
-
-  // The forecast is asked for just when it could add to what's running and what the reading needs.
-  claim if succeeds and planned_for is some(oxygen) {
-    ask.calls.size == Int(
-      oxygen < @early_start.below
-        and @thresholds.aerators_for(oxygen, @motors.size) < @early_start.aerators
-        and @running_count() < @early_start.aerators
-    )
-  }
-
-  claim if fails or planned_for is none { ask never called }
-
-  // A plan starts as many as it takes to reach what's called for, and no more. It falls short of
-  // that only if it starts every motor that may start.
-  claim if succeeds and planned_for is some(oxygen) {
-    if result.reason is :calm_warm_night {
-      result.start.size + result.shortfall == @early_start.aerators - @running_count()
-    } else {
-      result.start.size + result.shortfall
-        == max(@thresholds.aerators_for(oxygen, @motors.size) - @running_count(), 0)
-    }
-  }
-
-  claim if succeeds and planned_for is none {
-    result.start.size + result.shortfall == @motors.size - @running_count()
-  }
-
-  claim if succeeds and result.shortfall > 0 { @starts_all_it_may(result) }
-
-  // A pond that's low on oxygen is never left without air while it has a motor that may start.
-  claim if succeeds and planned_for is some(oxygen) and oxygen < @thresholds.low {
-    not result.start.is_empty()
-      or (any _, motor in @motors { motor.state is :running })
-      or every _, motor in @motors { not motor.has_rested(status.at) }
-  }
-
-  // If oxygen is critical or unknown, no motor that may start is left idle.
-  claim if succeeds and (planned_for else 0) <= @thresholds.critical { @starts_all_it_may(result) }
-
-  // No rested aerator is passed over for one whose turn comes later.
-  claim if succeeds {
-    every chosen in result.start {
-      every name, motor in @motors {
-        if motor.has_rested(status.at) and not result.start.has(name) {
-          (old self).goes_before(chosen, name)
-        }
-      }
-    }
-  }
-
-  claim if succeeds {
-    every name: Text {
-      @last_turn(name)
-        == if result.start.has(name) { status.at } else { (old self).last_turn(name) }
-    }
   }
 
   @report(status.motors, status.at)

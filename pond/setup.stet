@@ -29,6 +29,7 @@ pub fn Pond.new(
   watch: ProbeWatch? = none,
   dropout_time: DropoutTime? = none,
 ) -> Pond fails SetupError {
+  // Just the settings that README.md allows are accepted.
   claim succeeds
     == (thresholds.critical < thresholds.low < early_start.below <= thresholds.high
       and 1 <= early_start.aerators <= aerators.size
@@ -39,6 +40,7 @@ pub fn Pond.new(
     not result.has_open_plan and result.reported_at == MonotonicTime.distant_past()
   }
 
+  // It remembers no turn, dropout, plan or reading.
   claim if succeeds {
     every aerator in aerators {
       result.last_turn(aerator.name) is none
@@ -60,6 +62,7 @@ pub fn Pond.new(
     }
   }
 
+  // Every setting is kept as it was given.
   claim if succeeds {
     result.name == name
       and result.thresholds == thresholds
