@@ -6,7 +6,8 @@ pub type ProbeWatch {
   // A reading that's more than this above each of the last two believed ones has jumped.
   pub readonly jump: MgPerLiter,
 
-  // Readings are stuck once they've stayed within the band of their first for the stuck time.
+  // Readings are stuck once they've stayed within the band of their first for the stuck time. That
+  // first one becomes the stuck level, and any later reading within the band of it is stuck too.
   pub readonly band: MgPerLiter,
   pub readonly stuck_time: Duration,
 
@@ -58,15 +59,18 @@ internal data Judgment { verdict: Verdict, oxygen: Oxygen? }
 
 internal data Reading { oxygen: Oxygen, at: MonotonicTime }
 
+// Where the probe was last found frozen. A stray reading ends a stretch, but this outlasts it.
+internal data StuckLevel {
+  oxygen: Oxygen,
+  has_believed_since: Bool = false,  // Whether a reading was believed since the last stuck one.
+}
+
 // What a watched pond remembers of its readings.
 internal data History {
   last_believed: Reading? = none,
   believed_before: Oxygen? = none,
   stretch_start: Reading? = none,
-
-  // Where the probe was last found frozen. A stray reading ends a stretch, but this outlasts it.
-  stuck_level: Oxygen? = none,
-  has_believed_since_stuck: Bool = false,
+  stuck_level: StuckLevel? = none,
 }
 
 // Judges a reading, and remembers it for the next.
@@ -96,26 +100,42 @@ fn ProbeWatch.record(self, edit history: History, reading: Oxygen?, at: Monotoni
   oxygen = reading else return :missing
 
   // This comes first, since a jumped reading counts in a stretch too.
-  start = @stretch_start(history, Reading { oxygen, at })
-  history.stretch_start = start
+  first = @first_in_stretch(history, Reading { oxygen, at })
+  history.stretch_start = first
 
   if @has_jumped(history, oxygen) { return :jumped }
-  if at - start.at >= @stuck_time { history.stuck_level = start.oxygen }
-  if history.stuck_level is some(level) and @is_in_band(oxygen, level) {
-    history.has_believed_since_stuck = false
+
+  // A stretch that has lasted the stuck time is stuck, and its level replaces any earlier one.
+  if at - first.at >= @stuck_time {
+    history.stuck_level = StuckLevel { oxygen: first.oxygen }
     return :stuck
   }
 
-  // It takes two believed readings to forget the level, since one may be a stray.
-  if history.has_believed_since_stuck { history.stuck_level = none }
-  history.has_believed_since_stuck = true
-  history.believed_before = history.last_believed?.oxygen
-  history.last_believed = Reading { oxygen, at }
+  // A reading that's back at the level is stuck at once, and the count of believed ones restarts.
+  if edit history.stuck_level is some(level) and @is_in_band(oxygen, level.oxygen) {
+    level.has_believed_since = false
+    return :stuck
+  }
+
+  history.believe(Reading { oxygen, at })
   :believed
 }
 
+fn History.believe(edit self, reading: Reading) {
+  @believed_before = @last_believed?.oxygen
+  @last_believed = reading
+
+  // It takes two believed readings to forget the stuck level, since one may be a stray.
+  level = @stuck_level else return
+  @stuck_level = if level.has_believed_since {
+    none
+  } else {
+    StuckLevel { ..level, has_believed_since: true }
+  }
+}
+
 // Returns the first reading of the stretch that this one is in.
-fn ProbeWatch.stretch_start(self, history: History, reading: Reading) -> Reading {
+fn ProbeWatch.first_in_stretch(self, history: History, reading: Reading) -> Reading {
   first = history.stretch_start else return reading
   if @is_in_band(reading.oxygen, first.oxygen) { first } else { reading }
 }
@@ -157,7 +177,11 @@ internal spec fn History.verdict_for(
   }
 
   if @long_stretch_for(watch, oxygen, at) is not none { return :stuck }
-  if @stuck_level is some(level) and watch.is_near(level, oxygen) { :stuck } else { :believed }
+  if @stuck_level is some(level) and watch.is_near(level.oxygen, oxygen) {
+    :stuck
+  } else {
+    :believed
+  }
 }
 
 // The first reading of this one's stretch, if that has lasted the stuck time.
@@ -195,21 +219,28 @@ internal spec fn History.follows(
   oxygen = reading else return self == before
   verdict = before.verdict_for(watch, reading, at)
   continues = before.stretch_start is some(first) and watch.is_near(first.oxygen, oxygen)
+  old_level = before.stuck_level?.oxygen
   level: Oxygen? = match verdict {
-    :stuck => before.long_stretch_for(watch, oxygen, at) else before.stuck_level
-    :believed if before.has_believed_since_stuck => none
-    else => before.stuck_level
+    :stuck => before.long_stretch_for(watch, oxygen, at) else old_level
+    :believed if before.has_believed_since_stuck() => none
+    else => old_level
   }
 
+  is_one_believed =
+    verdict is :believed or (verdict is :jumped and before.has_believed_since_stuck())
   @stretch_start == (if continues { before.stretch_start } else { Reading { oxygen, at } })
-    and @stuck_level == level
-    and @has_believed_since_stuck
-      == (verdict is :believed or (verdict is :jumped and before.has_believed_since_stuck))
+    and @stuck_level?.oxygen == level
+    and @has_believed_since_stuck() == (level is not none and is_one_believed)
     and if verdict is :believed {
       @last_believed == Reading { oxygen, at } and @believed_before == before.last_believed?.oxygen
     } else {
       @last_believed == before.last_believed and @believed_before == before.believed_before
     }
+}
+
+// There's a stuck level, and a reading has been believed since the last stuck one.
+internal spec fn History.has_believed_since_stuck(self) -> Bool {
+  @stuck_level is some(level) and level.has_believed_since
 }
 
 internal spec fn ProbeWatch.is_near(self, level: Oxygen, oxygen: Oxygen) -> Bool {

@@ -25,10 +25,12 @@ pub spec fn Pond.last_believed_at(self) -> MonotonicTime? { @history.last_believ
 
 // Whether the pond has a stuck level, and this reading is within the band of it.
 pub spec fn Pond.is_stuck_near(self, oxygen: Oxygen) -> Bool {
-  @watch is some(watch) and @history.stuck_level is some(level) and watch.is_near(level, oxygen)
+  @watch is some(watch)
+    and @history.stuck_level is some(level)
+    and watch.is_near(level.oxygen, oxygen)
 }
 
-pub spec fn Pond.has_believed_since_stuck(self) -> Bool { @history.has_believed_since_stuck }
+pub spec fn Pond.has_believed_since_stuck(self) -> Bool { @history.has_believed_since_stuck() }
 
 pub spec fn Pond.remembers_no_reading(self) -> Bool {
   @history.last_believed is none

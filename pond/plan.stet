@@ -5,7 +5,8 @@ part of aeration
 
 // What the control program has just read from a pond.
 pub data Status {
-  oxygen: Oxygen?,  // This is none if the probe gave no reading that can be trusted.
+  // This is none if the probe gave no reading. Pass on a doubtful one, for the watch to judge.
+  oxygen: Oxygen?,
   motors: Map<Text, MotorState>,
 
   // Motors are timed by the monotonic clock, so that setting the date can't cut a rest short. Read
