@@ -7,14 +7,22 @@ import aeration {
 }
 import time
 
+type Fault =
+  | jammed      // The motor trips when it's switched, and is then unavailable.
+  | dead_relay  // The motor just stays as it is.
+
+table Switch | state: MotorState | past_tense: Str {
+  start      | :running          | "started"
+  stop       | :stopped          | "stopped"
+}
+
 // The water and the machinery of one pond.
 type Site {
   name: Text,
   oxygen: MgPerLiter,
   uptake: MgPerLiter,  // What the fish and algae use in five minutes of darkness.
   motors: Map<Text, MotorState>,
-  jammed: Text? = none,           // This motor trips when it's switched, and is then unavailable.
-  dead_relays: List<Text> = [],   // These motors just stay as they are.
+  faults: Map<Text, Fault> = Map(),
   frozen_at: MgPerLiter? = none,  // What the probe reads, if it has frozen.
   probe_light: Bool = false,
   critical_light: Bool = false,
@@ -22,35 +30,45 @@ type Site {
 
 // Returns false if the motor didn't switch.
 fn Site.switch(edit self, aerator: Str, state: MotorState) -> Bool {
-  if @dead_relays.has(aerator) { return false }
-  @motors[aerator] = if @jammed == aerator { :unavailable } else { state }
+  match @faults.get(aerator) {
+    none => @motors[aerator] = state
+    some(:jammed) => @motors[aerator] = :unavailable
+    some(:dead_relay) => return false
+  }
+
   @motors[aerator] == state
 }
 
-// A plan raises an alarm for as long as its cause lasts, so this prints only the changes.
+// Tries every switch, so that one dead relay can't keep the good motors off. Returns false if any
+// of them failed.
+fn Site.carry_out(edit self, plan: Plan, label: Str) -> Bool {
+  var is_done = true
+  for switch in Switch.all {
+    for name in if switch is :start { plan.start } else { plan.stop } {
+      if @switch(name, switch.state) {
+        Console.print("{label}: {switch.past_tense} {name} ({plan.reason.name})")
+      } else {
+        Console.print("{label}: ALARM, {name} didn't {switch.name}")
+        is_done = false
+      }
+    }
+  }
+
+  is_done
+}
+
 fn Site.show_alarms(edit self, plan: Plan, label: Str) {
-  if plan.probe_alarm != @probe_light {
-    news = if plan.probe_alarm {
-      "ALARM, the reading is {plan.verdict.name}"
-    } else {
-      "the probe alarm is over"
-    }
+  probe_cause = "the reading is {plan.verdict.name}"
+  show_alarm(edit @probe_light, plan.probe_alarm, "probe", probe_cause, label)
+  show_alarm(edit @critical_light, plan.critical_alarm, "critical", "oxygen is critical", label)
+}
 
-    Console.print("{label}: {news}")
-  }
-
-  if plan.critical_alarm != @critical_light {
-    news = if plan.critical_alarm {
-      "ALARM, oxygen is critical"
-    } else {
-      "the critical alarm is over"
-    }
-
-    Console.print("{label}: {news}")
-  }
-
-  @probe_light = plan.probe_alarm
-  @critical_light = plan.critical_alarm
+// A plan raises an alarm for as long as its cause lasts, so this prints only the changes.
+fn show_alarm(edit light: Bool, is_raised: Bool, name: Str, cause: Str, label: Str) {
+  if is_raised == light { return }
+  light = is_raised
+  news = if is_raised { "ALARM, {cause}" } else { "the {name} alarm is over" }
+  Console.print("{label}: {news}")
 }
 
 fn Site.pass_five_minutes(edit self, is_dark: Bool) {
@@ -85,27 +103,7 @@ fn control(
     Console.print("{label}: ALARM, short of {plan.shortfall.with_noun("aerator", "aerators")}")
   }
 
-  // Every switch is tried, so that one dead relay can't keep the good motors off.
-  var is_done = true
-  for name in plan.start {
-    if site.switch(name, :running) {
-      Console.print("{label}: started {name} ({plan.reason.name})")
-    } else {
-      Console.print("{label}: ALARM, {name} didn't start")
-      is_done = false
-    }
-  }
-
-  for name in plan.stop {
-    if site.switch(name, :stopped) {
-      Console.print("{label}: stopped {name} ({plan.reason.name})")
-    } else {
-      Console.print("{label}: ALARM, {name} didn't stop")
-      is_done = false
-    }
-  }
-
-  if is_done {
+  if site.carry_out(plan, label) {
     pond.confirm(take plan, at)
   } else {
     pond.cancel(take plan)
@@ -120,10 +118,11 @@ fn main() {
   aerators =
     ["paddle 1", "paddle 2", "paddle 3"].map(name => Aerator { name, min_run: 20m, min_rest: 10m })
   all_stopped = Map.of(aerators, aerator => (aerator.name, MotorState.stopped))
+  south_faults = Map<Text, Fault>.of_pairs([("paddle 1", :jammed)])
 
   var sites: List<Site> = [
     Site { name: "north", oxygen: 8, uptake: 0.08, motors: all_stopped },
-    Site { name: "south", oxygen: 7, uptake: 0.05, motors: all_stopped, jammed: "paddle 1" },
+    Site { name: "south", oxygen: 7, uptake: 0.05, motors: all_stopped, faults: south_faults },
     Site { name: "east", oxygen: 6.5, uptake: 0.12, motors: all_stopped, frozen_at: 6.5 },
   ]
 

@@ -57,7 +57,8 @@ fn alarms_at(edit pond: Pond, edit site: Site, elapsed: Duration) -> List<Text> 
 }
 
 test "a dead relay doesn't keep the good motors off" {
-  var pond = south_pond(), site = Site { ..south_site(1.5, :stopped), dead_relays: ["paddle 1"] }
+  var pond = south_pond(), site = south_site(1.5, :stopped)
+  site.faults["paddle 1"] = :dead_relay
   for elapsed in [0m, 5m] {
     _ = alarms_at(edit pond, edit site, elapsed)
     site.pass_five_minutes(is_dark: true)
@@ -79,7 +80,8 @@ test "whichever switches fail, the rest are made, and the alarms and the record 
   conditions = Map.of(paddles, name => (name, each(Condition.all)))
   dead_relays = paddles.filter(name => conditions[name] == :dead_relay)
   away = paddles.filter(name => conditions[name] == :unavailable)
-  var pond = south_pond(), site = Site { ..south_site(oxygen, before), dead_relays }
+  var pond = south_pond(), site = south_site(oxygen, before)
+  for name in dead_relays { site.faults[name] = :dead_relay }
   for name in away { site.motors[name] = :unavailable }
   pond.report(site.motors, after_dusk(0m))
 
