@@ -5,6 +5,8 @@ A Stet package that decides when to start and stop a fish pond's aerators. Every
 ## Using it
 Add it to your program with `stet add PATH/TO/THIS/FOLDER farm/aeration`. Keep one `Pond` for each pond, each with a name of its own.
 
+This is [examples/control_loop/main.stet](examples/control_loop/main.stet), and [test/readme.sh](test/readme.sh) checks that the two stay the same.
+
 ```stet
 import farm/aeration {
   Aerator, DropoutTime, EarlyStart, Forecast, MgPerLiter, MotorState, Oxygen, Pond, ProbeWatch,
@@ -12,10 +14,31 @@ import farm/aeration {
 }
 import tasks
 
+// All that the loop needs from your farm.
+trait Farm {
+  read_motors(self) -> Map<Text, MotorState>
+  read_probe(self) -> Oxygen?
+
+  // These return false if the motor didn't switch.
+  start_motor(edit self, name: Str) -> Bool
+  stop_motor(edit self, name: Str) -> Bool
+
+  // Returns true once, when someone has checked the probe and put it back in the water.
+  probe_was_serviced(edit self) -> Bool
+
+  // Asks your weather service, with a time limit, and returns none if it doesn't answer.
+  fetch_forecast(self) -> Forecast?
+}
+
 fn main() {
+  var farm = SampleFarm {}
+  run(edit farm)
+}
+
+fn run(edit farm: any Farm) {
   var pond = Pond(
     "north",
-    Thresholds { critical: 2, low: 4, high: 7 },  // mg/L
+    Thresholds { critical: 2, low: 4, high: 7 },                             // mg/L
     EarlyStart { max_wind: 2, min_temperature: 24, aerators: 1, below: 6 },  // m/s and °C
     [
       Aerator { name: "paddle", min_run: 20m, min_rest: 10m },
@@ -28,12 +51,12 @@ fn main() {
   var forecast: Forecast? = none
   loop {
     // A refused report mustn't end the loop, or the pond is unwatched from then on.
-    control(edit pond, forecast) catch e { Console.print("alarm: {e}") }
+    control(edit pond, edit farm, forecast) catch e { Console.print("alarm: {e}") }
 
     // A lookup can't use the network, so fetch between rounds, where no start has to wait for it.
     // After midnight, a service may give the coming evening's, which mustn't replace tonight's.
-    if fetch_forecast() is some(fetched) and (is_under_way(fetched) or not is_under_way(forecast)) {
-      forecast = fetched
+    if farm.fetch_forecast() is some(fetched) {
+      if is_under_way(fetched) or not is_under_way(forecast) { forecast = fetched }
     }
 
     if tasks.sleep(5m) is not :woke { return }
@@ -45,28 +68,32 @@ fn is_under_way(forecast: Forecast?) -> Bool {
 }
 
 // One round for one pond.
-fn control(edit pond: Pond, forecast: Forecast?) {
+fn control(edit pond: Pond, edit farm: any Farm, forecast: Forecast?) {
   // Ask before you read the probe, since the next reading is then believed, whatever it is.
-  if probe_was_serviced() { pond.probe_serviced() }
+  if farm.probe_was_serviced() { pond.probe_serviced() }
 
   // Read the clock after the motors, so that no rest or run is counted from before it began.
-  motors = read_motors()
-  status = Status { oxygen: read_probe(), motors, at: Clock.monotonic(), wall_clock: Clock.now() }
+  motors = farm.read_motors()
+  oxygen = farm.read_probe()
+  status = Status { oxygen, motors, at: Clock.monotonic(), wall_clock: Clock.now() }
 
   // A motor's rest counts from its first report, so the first round starts nothing.
   plan = pond.plan(status, () => forecast)
   if plan.shortfall > 0 { Console.print("alarm: short of {plan.shortfall}") }
-  if plan.probe_alarm { Console.print("alarm: the probe's reading is {plan.verdict.name}") }
+  if plan.probe_alarm {
+    Console.print("alarm: the probe's reading is {plan.verdict.name}")
+  }
+
   if plan.critical_alarm { Console.print("alarm: oxygen is critical") }
 
   // Try every switch, so that one dead relay can't keep the good motors off.
   var faults = List<Text>()
   for name in plan.start {
-    if not start_motor(name) { faults.push("{name} didn't start") }
+    if not farm.start_motor(name) { faults.push("{name} didn't start") }
   }
 
   for name in plan.stop {
-    if not stop_motor(name) { faults.push("{name} didn't stop") }
+    if not farm.stop_motor(name) { faults.push("{name} didn't stop") }
   }
 
   for fault in faults { Console.print("alarm: {fault}") }
@@ -76,34 +103,35 @@ fn control(edit pond: Pond, forecast: Forecast?) {
   } else {
     // allow(slow-guard): the same goes for cancelling one.
     pond.cancel(take plan)
-    motors_now = read_motors()
+    motors_now = farm.read_motors()
     pond.report(motors_now, Clock.monotonic())
   }
 }
 
-// Read your own relays and probe in these two.
-fn read_motors() -> Map<Text, MotorState> {
-  Map.of_pairs([("paddle", :stopped), ("jet", :stopped)])
+// Put your own relays, probe and weather service in place of these.
+type SampleFarm {}
+
+SampleFarm is Farm {
+  fn read_motors(self) -> Map<Text, MotorState> {
+    Map.of_pairs([("paddle", :stopped), ("jet", :stopped)])
+  }
+
+  fn read_probe(self) -> Oxygen? { Oxygen.of(try MgPerLiter.from_float(3.5, :half_even)) }
+
+  fn start_motor(edit self, name: Str) -> Bool {
+    Console.print("start {name}")
+    true
+  }
+
+  fn stop_motor(edit self, name: Str) -> Bool {
+    Console.print("stop {name}")
+    true
+  }
+
+  fn probe_was_serviced(edit self) -> Bool { false }
+
+  fn fetch_forecast(self) -> Forecast? { none }
 }
-
-fn read_probe() -> Oxygen? { Oxygen.of(try MgPerLiter.from_float(3.5, :half_even)) }
-
-// Switch your own relays in these two, and return false if the motor didn't switch.
-fn start_motor(name: Str) -> Bool {
-  Console.print("start {name}")
-  true
-}
-
-fn stop_motor(name: Str) -> Bool {
-  Console.print("stop {name}")
-  true
-}
-
-// Return true once, when someone has checked the probe and put it back in the water.
-fn probe_was_serviced() -> Bool { false }
-
-// Ask your weather service here, with a time limit, and return none if it doesn't answer.
-fn fetch_forecast() -> Forecast? { none }
 ```
 
 [demo/main.stet](demo/main.stet) takes three ponds through a still night, with a jammed motor, a frozen probe and both alarms. Build it with `stet build demo/main.stet -o tmp/demo`, and run `tmp/demo`.
@@ -231,6 +259,6 @@ Tests set off the first three.
 
 **Not checked:** that each real pond has just one `Pond`, with a name of its own. Two `Pond`s for one real pond would each allow switches that the other didn't know of. Two that share a name can't tell their plans apart if those have the same time and switches.
 
-**Only tested:** which error `Pond`, `ProbeWatch` or `plan` gives when it refuses, and which numbers `Oxygen.of` accepts. The tests also compare ponds, with and without a watch and a dropout time, with a plain model, over generated runs, and [test/readme.sh](test/readme.sh) runs the example above with dead relays, bad reports and forecasts for the wrong night.
+**Only tested:** which error `Pond`, `ProbeWatch` or `plan` gives when it refuses, and which numbers `Oxygen.of` accepts. The tests also compare ponds, with and without a watch and a dropout time, with a plain model, over generated runs, and run the example above with dead relays, bad reports and forecasts for the wrong night.
 
 To check all of this, run `stet prove --thorough` and then `stet test --thorough --scripts`.
