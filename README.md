@@ -1,11 +1,144 @@
 # aeration
 
-A Stet package that decides when to start and stop a fish pond's aerators. Every few minutes, your control program gives it the pond's oxygen reading and motor states, and gets back a plan. You do the switching, and then confirm the plan or cancel it. The package reads no clock and switches nothing itself.
+On a still summer night, the fish and algae in a pond use up its dissolved oxygen, and no wind puts it back. A farmer can lose the whole pond before dawn. Aerators prevent that, but they cost power, and a motor that's switched too often burns out.
 
-## Using it
-Add it to your program with `stet add PATH/TO/THIS/FOLDER farm/aeration`. Keep one `Pond` for each pond, each with a name of its own.
+This Stet package decides when to start and stop them. It starts aerators when oxygen is low, adds more as it falls, and stops them once it's high again. On a night that's forecast to be calm and warm, it starts them early. Every motor gets its minimum run and its minimum rest.
 
-This is [examples/control_loop/main.stet](examples/control_loop/main.stet), and [test/readme.sh](test/readme.sh) checks that the two stay the same.
+Every few minutes, your control program gives it a pond's oxygen reading and motor states, and gets back a plan. You do the switching, and then confirm the plan or cancel it. The package reads no clock and switches nothing itself.
+
+## A first example
+Make a program, and add this package to it.
+
+```sh
+stet new pond_control tool empty
+cd pond_control
+stet add PATH/TO/THIS/FOLDER farm/aeration
+```
+
+Put this in src/main.stet. It takes a pond with two aerators through five readings. The thresholds are in mg/L, the wind is in m/s and the temperature is in °C.
+
+```stet
+import farm/aeration { Aerator, EarlyStart, MotorState, Oxygen, Pond, Status, Thresholds }
+
+fn main() {
+  var pond = Pond(
+    "north",
+    Thresholds { critical: 2, low: 4, high: 7 },
+    EarlyStart { max_wind: 2, min_temperature: 24, aerators: 1, below: 6 },
+    ["paddle", "jet"].map(name => Aerator { name, min_run: 20m, min_rest: 10m }),
+  )
+
+  var motors = Map<Text, MotorState>.of_pairs([("paddle", :stopped), ("jet", :stopped)])
+  readings: List<Oxygen> = [5.0, 3.9, 1.8, 4.5, 7.2]
+  began = Clock.monotonic()
+  for round, oxygen in readings {
+    // These rounds pretend to be 30 minutes apart, and have no forecast.
+    at = began + round * 30m
+    status = Status { oxygen, motors: copy motors, at, wall_clock: Clock.now() }
+    plan = pond.plan(status, () => none)
+    Console.print("{oxygen} mg/L: start {plan.start.keys()}, stop {plan.stop.keys()}")
+
+    // A real program switches its relays here.
+    for name in plan.start { motors[name] = :running }
+    for name in plan.stop { motors[name] = :stopped }
+    pond.confirm(take plan, at)
+  }
+}
+```
+
+Then `stet run` prints this.
+
+```text
+5.00 mg/L: start [], stop []
+3.90 mg/L: start ["paddle"], stop []
+1.80 mg/L: start ["jet"], stop []
+4.50 mg/L: start [], stop []
+7.20 mg/L: start [], stop ["paddle", "jet"]
+```
+
+The first aerator starts below 4 mg/L, and the second at 2 or less. Both run on until oxygen is above 7. For a real pond, begin from [the full control loop](#the-full-control-loop), which also raises alarms and copes with faults.
+
+## The calls
+Keep one `Pond` for each real pond, each with a name of its own. It needs `critical < low < below <= high`, distinct names for its aerators, and an early start of between one and all of them. Other settings fail with a `SetupError`. A probe watch and a dropout time are optional, and have their own sections below.
+
+| Call | What it does |
+|-|-|
+| `pond.plan(status, lookup)` | Records the motors' states, and returns a `Plan` with `start`, `stop`, a `reason`, a `shortfall`, a `verdict` on the reading, a `probe_alarm` and a `critical_alarm`. Raise an alarm on a shortfall too, since the pond needs that many more aerators than can start. |
+| `pond.confirm(take plan, at)` | Records that the whole plan was carried out. Read the clock after the last switch. |
+| `pond.cancel(take plan)` | Drops the plan. If a switch fails, try all the others before you cancel, or one dead relay can keep the good motors off. If you tried any of it, call `report` next, before you undo any of it. A run that's never reported earns the motor no rest. |
+| `pond.report(motors, at)` | Records the motors' states without making a plan. |
+| `pond.probe_serviced()` | Forgets the believed readings, the stretch and the stuck level, and changes nothing else. Call it at any time, even while a plan is open. |
+
+Report every motor as `:running`, `:stopped` or `:unavailable`. The last is for one that has tripped, is locked out or can't be reached, and another aerator then stands in for it. It begins a full rest or run when it's back, unless it keeps its clock (see "Riding out dropouts"). `Oxygen.of(x)` turns an `MgPerLiter` into a reading, or into none if it's outside 0 to 100 mg/L.
+
+## What it decides
+Oxygen here is the believed reading, or the stand-in for one that isn't believed (see "Watching the probe").
+
+| Oxygen | The plan |
+|-|-|
+| Above `high` | Stops every motor, on any night. A stand-in stops nothing. |
+| From `low` to `high` | Stops nothing. Only the forecast rule starts anything. |
+| Below `low` | Calls for one aerator, and for more at even steps down to `critical`. |
+| At or below `critical`, or no reading | Calls for every aerator. |
+
+**The forecast rule.** From the forecast's dusk until its dawn, if the wind is at most `max_wind` and the temperature is at least `min_temperature`, a reading under `below` calls for `aerators` motors. Your lookup is asked only if that's more than are running, and more than the reading calls for. So it's never asked at or below `critical`.
+
+**Give the forecast for the night that's under way,** or by day for the next one. Its `dawn` is the one after its `dusk`, so don't pair one calendar day's sunset and sunrise. Any other forecast starts nothing, and the plan shows no sign of it. After midnight, a weather service may already give the coming evening's, so keep tonight's until its dawn, as the example does.
+
+**Leave a gap between `below` and `high`.** They may be equal, but on such a night readings of 6.99 and 7.01 around a `high` of 7 then switch motors as often as their minimum times allow.
+
+**The lookup** may read a variable, a file or a `readonly` port. It can't make an HTTP call, even a GET, since that could switch a relay. Keep it quick, because the plan waits for it.
+
+In every case, a motor waits out its minimum rest or run.
+
+## Riding out dropouts
+If the link to a motor misses a round, the pond can't know what the motor did meanwhile, so it begins the motor's rest or run again. A `DropoutTime` lets the motor keep its clock through a short gap.
+
+A motor's dropout lasts from the first report that shows it unavailable to the first that shows it back. A request for a plan counts as a report, unless it's refused. Each dropout is measured alone, motor by motor. While a motor is away, it's never switched or counted on for air.
+
+| The motor is back | Its rest or run |
+|-|-|
+| In less than the dropout time, in the state that it left in | Keeps its clock. It's counted from where it was before, with the time away included. |
+| In the other state, however soon | Begins in full, since the motor may have only just been switched. |
+| After the dropout time or longer | Begins in full. |
+
+A motor has no clock to keep if it was unavailable in its first report. Nor has one that a cancelled plan asked to start or stop, if the next report shows it unavailable, since it may have tripped on being switched. Each begins in full when it's back. A dropout time of zero is the same as none, and every dropout then restarts the clock. A negative one fails with a `DropoutError`.
+
+**Any other motor that's switched and switched back while it's away keeps its clock,** since no report shows it. That includes one that trips and is restarted. If you know that it happened, keep reporting the motor as unavailable until the dropout time is up.
+
+**A link that keeps dropping keeps its motors from starting, unless the dropout time is longer than its dropouts.** If their clocks restart more often than their minimum rest, they never start, even at critical oxygen, and each plan that needs them shows a shortfall. To choose a dropout time, multiply the most rounds in a row that your link misses by the time between rounds, and add about half a round, since rounds run late and a dropout has to be shorter. With rounds every 5 minutes, 8 minutes rides out one missed round, and 13 rides out two. Go no longer than you need, since the pond can't see what a motor does while it's away.
+
+## Watching the probe
+A probe can freeze at one reading, catch a bubble or be left out of the water, and then show plenty of oxygen in a pond that has none. A `ProbeWatch` judges each reading before the pond acts on it.
+
+Without a `ProbeWatch`, every reading is believed, and nothing stands in for a missing one. A watch's `jump` and `stuck_time` have to be above zero, and its `band` and `grace` can't be negative, or it fails with a `WatchError`. A plan's `verdict` is the first of these that fits:
+
+| Verdict | The reading |
+|-|-|
+| `:missing` | There's none. |
+| `:jumped` | It's more than `jump` above each of the last two believed readings, however old, or above the only one. With none, nothing has jumped. |
+| `:stuck` | Its stretch began at least `stuck_time` ago, or it's within `band` of the pond's stuck level, ends included. A stretch lasts while readings stay within `band` of its first, ends included. Jumped readings count in it, and missing ones are skipped. |
+| `:believed` | Any other. |
+
+**The stuck level** keeps one stray reading from having a frozen probe believed again. When a reading is stuck because its stretch has lasted `stuck_time`, that stretch's first reading becomes the level. The pond forgets it at a service, or once two readings have been believed since the last stuck one.
+
+**A reading that isn't believed stops nothing.** While the last believed reading is younger than `grace`, it stands in, or the doubted reading does if that's lower. The plan is the one that the stand-in would get, with its reason and forecast. Otherwise it's the plan for no reading, so a doubted 5.0 may start every aerator.
+
+Readings are timed by `status.at`. One counts even if its plan is cancelled, but not if the request is refused.
+
+**Alarms** are raised on any pond, watched or not. `probe_alarm` is raised when the plan is the one for no reading. `critical_alarm` is raised when the reading, believed or not, or its stand-in is at or below `critical`.
+
+**The watch's limits:**
+- A truly steady pond looks stuck.
+- A frozen probe that flickers by more than `band`, or strays before it's ever stuck, may never be caught.
+- A stray that's believed is acted on, even from a frozen probe, so one above `high` stops motors. Two with no stuck reading between them make the pond forget its stuck level.
+- A real rise during a gap in readings may look jumped until the probe is serviced. So may the true readings after two stray lows in a row.
+- Slow drift goes unnoticed.
+- A sharp fall looks like one stray low until a second reading is believed. So the reading right after it is believed up to `jump` above the old level, and may stop motors.
+- The first reading after a service, or after your program restarts, is believed, even if the probe is still out of the water.
+
+## The full control loop
+This program runs one pond with every option, a round every 5 minutes. Put it in src/main.stet, and replace `SampleFarm` with your own relays, probe and weather service. As it stands, `stet run` prints `alarm: short of 1` at once, because no motor has been seen to rest yet, and `start jet` 5 minutes later. It runs until you stop it.
 
 ```stet
 import farm/aeration {
@@ -136,78 +269,6 @@ SampleFarm is Farm {
 
 [demo/main.stet](demo/main.stet) takes three ponds through a still night, with a jammed motor, a frozen probe and both alarms. Build it with `stet build demo/main.stet -o tmp/demo`, and run `tmp/demo`.
 
-| Call | What it does |
-|-|-|
-| `pond.plan(status, lookup)` | Records the motors' states, and returns a `Plan` with `start`, `stop`, a `reason`, a `shortfall`, a `verdict` on the reading, a `probe_alarm` and a `critical_alarm`. Raise an alarm on a shortfall too, since the pond needs that many more aerators than can start. |
-| `pond.confirm(take plan, at)` | Records that the whole plan was carried out. Read the clock after the last switch. |
-| `pond.cancel(take plan)` | Drops the plan. If a switch fails, try all the others before you cancel, or one dead relay can keep the good motors off. If you tried any of it, call `report` next, before you undo any of it. A run that's never reported earns the motor no rest. |
-| `pond.report(motors, at)` | Records the motors' states without making a plan. |
-| `pond.probe_serviced()` | Forgets the believed readings, the stretch and the stuck level, and changes nothing else. Call it at any time, even while a plan is open. |
-
-Report every motor as `:running`, `:stopped` or `:unavailable`. The last is for one that has tripped, is locked out or can't be reached, and another aerator then stands in for it. It begins a full rest or run when it's back, unless it keeps its clock (see "Riding out dropouts"). `Oxygen.of(x)` turns an `MgPerLiter` into a reading, or into none if it's outside 0 to 100 mg/L.
-
-**A link that keeps dropping keeps its motors from starting, unless the dropout time is longer than its dropouts.** If their clocks restart more often than their minimum rest, they never start, even at critical oxygen, and each plan that needs them shows a shortfall. To choose a dropout time, multiply the most rounds in a row that your link misses by the time between rounds, and add about half a round, since rounds run late and a dropout has to be shorter. With rounds every 5 minutes, 8 minutes rides out one missed round, and 13 rides out two. Go no longer than you need, since the pond can't see what a motor does while it's away.
-
-## What it decides
-Oxygen here is the believed reading, or the stand-in for one that isn't believed (see "Watching the probe").
-
-| Oxygen | The plan |
-|-|-|
-| Above `high` | Stops every motor, on any night. A stand-in stops nothing. |
-| From `low` to `high` | Stops nothing. Only the forecast rule starts anything. |
-| Below `low` | Calls for one aerator, and for more at even steps down to `critical`. |
-| At or below `critical`, or no reading | Calls for every aerator. |
-
-**The forecast rule.** From the forecast's dusk until its dawn, if the wind is at most `max_wind` and the temperature is at least `min_temperature`, a reading under `below` calls for `aerators` motors. Your lookup is asked only if that's more than are running, and more than the reading calls for. So it's never asked at or below `critical`.
-
-**Give the forecast for the night that's under way,** or by day for the next one. Its `dawn` is the one after its `dusk`, so don't pair one calendar day's sunset and sunrise. Any other forecast starts nothing, and the plan shows no sign of it. After midnight, a weather service may already give the coming evening's, so keep tonight's until its dawn, as the example does.
-
-**Leave a gap between `below` and `high`.** They may be equal, but on such a night readings of 6.99 and 7.01 around a `high` of 7 then switch motors as often as their minimum times allow.
-
-**The lookup** may read a variable, a file or a `readonly` port. It can't make an HTTP call, even a GET, since that could switch a relay. Keep it quick, because the plan waits for it.
-
-In every case, a motor waits out its minimum rest or run.
-
-## Riding out dropouts
-A motor's dropout lasts from the first report that shows it unavailable to the first that shows it back. A request for a plan counts as a report, unless it's refused. Each dropout is measured alone, motor by motor. While a motor is away, it's never switched or counted on for air.
-
-| The motor is back | Its rest or run |
-|-|-|
-| In less than the dropout time, in the state that it left in | Keeps its clock. It's counted from where it was before, with the time away included. |
-| In the other state, however soon | Begins in full, since the motor may have only just been switched. |
-| After the dropout time or longer | Begins in full. |
-
-A motor has no clock to keep if it was unavailable in its first report. Nor has one that a cancelled plan asked to start or stop, if the next report shows it unavailable, since it may have tripped on being switched. Each begins in full when it's back. A dropout time of zero is the same as none, and every dropout then restarts the clock. A negative one fails with a `DropoutError`.
-
-**Any other motor that's switched and switched back while it's away keeps its clock,** since no report shows it. That includes one that trips and is restarted. If you know that it happened, keep reporting the motor as unavailable until the dropout time is up.
-
-## Watching the probe
-Without a `ProbeWatch`, every reading is believed, and nothing stands in for a missing one. A watch's `jump` and `stuck_time` have to be above zero, and its `band` and `grace` can't be negative, or it fails with a `WatchError`. A plan's `verdict` is the first of these that fits:
-
-| Verdict | The reading |
-|-|-|
-| `:missing` | There's none. |
-| `:jumped` | It's more than `jump` above each of the last two believed readings, however old, or above the only one. With none, nothing has jumped. |
-| `:stuck` | Its stretch began at least `stuck_time` ago, or it's within `band` of the pond's stuck level, ends included. A stretch lasts while readings stay within `band` of its first, ends included. Jumped readings count in it, and missing ones are skipped. |
-| `:believed` | Any other. |
-
-**The stuck level** keeps one stray reading from having a frozen probe believed again. When a reading is stuck because its stretch has lasted `stuck_time`, that stretch's first reading becomes the level. The pond forgets it at a service, or once two readings have been believed since the last stuck one.
-
-**A reading that isn't believed stops nothing.** While the last believed reading is younger than `grace`, it stands in, or the doubted reading does if that's lower. The plan is the one that the stand-in would get, with its reason and forecast. Otherwise it's the plan for no reading, so a doubted 5.0 may start every aerator.
-
-Readings are timed by `status.at`. One counts even if its plan is cancelled, but not if the request is refused.
-
-**Alarms,** on any pond. `probe_alarm` is raised when the plan is the one for no reading. `critical_alarm` is raised when the reading, believed or not, or its stand-in is at or below `critical`.
-
-**The watch's limits:**
-- A truly steady pond looks stuck.
-- A frozen probe that flickers by more than `band`, or strays before it's ever stuck, may never be caught.
-- A stray that's believed is acted on, even from a frozen probe, so one above `high` stops motors. Two with no stuck reading between them make the pond forget its stuck level.
-- A real rise during a gap in readings may look jumped until the probe is serviced. So may the true readings after two stray lows in a row.
-- Slow drift goes unnoticed.
-- A sharp fall looks like one stray low until a second reading is believed. So the reading right after it is believed up to `jump` above the old level, and may stop motors.
-- The first reading after a service, or after your program restarts, is believed, even if the probe is still out of the water.
-
 ## What's proved
 **Motors**
 - No motor is started before its minimum rest is over, or stopped before its minimum run is. It has that whole time after each stop or start that you reported or confirmed, over any run of calls and with any dropout time.
@@ -261,4 +322,4 @@ Tests set off the first three.
 
 **Only tested:** which error `Pond`, `ProbeWatch` or `plan` gives when it refuses, and which numbers `Oxygen.of` accepts. The tests also compare ponds, with and without a watch and a dropout time, with a plain model, over generated runs, and run the example above with dead relays, bad reports and forecasts for the wrong night.
 
-To check all of this, run `stet prove --thorough` and then `stet test --thorough --scripts`.
+The two programs above are also in [examples/](examples), and [test/readme.sh](test/readme.sh) checks that they're the same, and that the first prints what's shown. To check all of this, run `stet prove --thorough` and then `stet test --thorough --scripts`.

@@ -1,5 +1,5 @@
 #!/bin/sh
-# Users copy README.md's example, so it has to be the one in examples/, which has the tests.
+# Users copy README.md's examples, so they have to be the ones in examples/, which are tested.
 
 mkdir -p tmp
 folder=$(mktemp -d tmp/readme.XXXXXX) || exit 1
@@ -11,7 +11,12 @@ blocks() {
 }
 
 # A user imports the package by the name that they gave to `stet add`.
-blocks stet | sed 's|farm/aeration|aeration|' | diff examples/control_loop/main.stet - || exit 1
+blocks stet | sed 's|farm/aeration|aeration|' > "$folder/shown"
+cat examples/first_plans/main.stet examples/control_loop/main.stet | diff "$folder/shown" - || exit 1
+
+blocks text > "$folder/shown"
+stet run examples/first_plans/main.stet > "$folder/printed" || exit 1
+diff "$folder/shown" "$folder/printed" || exit 1
 
 # A real forecast comes over the network, so that has to compile where the example says to ask.
 {

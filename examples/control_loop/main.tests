@@ -14,7 +14,9 @@ fn starts_within(time: Duration) -> List<Text> { printed_within(time, "start ") 
 // The program may have been restarted just after it stopped a motor. The shortest rest is 5m.
 test "the example starts no motor until it has seen it rest" { expect starts_within(5m - 1s) == [] }
 
-test "the example starts a motor once it has rested" { expect starts_within(6m).size == 1 }
+test "the example starts a motor once it has rested" {
+  expect printed_within(6m, "") == ["alarm: short of 1", "start jet"]
+}
 
 // Its probe always reads 3.5, which is last believed at 55m, and stands in for 15m more.
 test "the example raises the alarm for its frozen probe" {
