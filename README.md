@@ -69,7 +69,13 @@ Keep one `Pond` for each real pond, each with a name of its own. It needs `criti
 | `pond.report(motors, at)` | Records the motors' states without making a plan. |
 | `pond.probe_serviced()` | Forgets the believed readings, the stretch and the stuck level, and changes nothing else. Call it at any time, even while a plan is open. |
 
-Report every motor as `:running`, `:stopped` or `:unavailable`. The last is for one that has tripped, is locked out or can't be reached, and another aerator then stands in for it. It begins a full rest or run when it's back, unless it keeps its clock (see "Riding out dropouts"). `Oxygen.of(x)` turns an `MgPerLiter` into a reading, or into none if it's outside 0 to 100 mg/L.
+Report every motor as `:running`, `:stopped` or `:unavailable`. The last is for one that has tripped, is locked out or can't be reached. It isn't counted as giving air, so another aerator starts if the reading or the forecast rule calls for one. **Between the thresholds, nothing stands in for a motor that trips,** unless the forecast rule calls for it. An unavailable motor begins a full rest or run when it's back, unless it keeps its clock (see "Riding out dropouts").
+
+`Oxygen.of(x)` turns an `MgPerLiter` into a reading, or into none if it's outside 0 to 100 mg/L. **A number just under zero is no reading, so it raises no critical alarm of its own,** though a probe that's slightly off may give −0.01 in water with no oxygen.
+
+Nothing is saved. A program that restarts makes new ponds, which know nothing of earlier readings. A motor's rest counts from its first report, so a new pond goes one minimum rest without a start, however low its oxygen is.
+
+**If your program survives a panic that loses an open plan, that pond refuses every request from then on.** Only a new `Pond` helps.
 
 ## What it decides
 Oxygen here is the believed reading, or the stand-in for one that isn't believed (see "Watching the probe").
@@ -132,7 +138,7 @@ Readings are timed by `status.at`. One counts even if its plan is cancelled, but
 - A truly steady pond looks stuck.
 - A frozen probe that flickers by more than `band`, or strays before it's ever stuck, may never be caught.
 - A stray that's believed is acted on, even from a frozen probe, so one above `high` stops motors. Two with no stuck reading between them make the pond forget its stuck level.
-- A real rise during a gap in readings may look jumped until the probe is serviced. So may the true readings after two stray lows in a row.
+- True readings may look jumped until the probe is serviced. That can follow a real rise during a gap in readings, or one quick rise with no gap. It can also follow two stray lows in a row, or just one if it's the first reading after a service or a restart.
 - Slow drift goes unnoticed.
 - A sharp fall looks like one stray low until a second reading is believed. So the reading right after it is believed up to `jump` above the old level, and may stop motors.
 - The first reading after a service, or after your program restarts, is believed, even if the probe is still out of the water.
@@ -266,6 +272,8 @@ SampleFarm is Farm {
   fn fetch_forecast(self) -> Forecast? { none }
 }
 ```
+
+**Keep the fetch under 3 minutes.** It adds to the time between rounds, so with a slower one, the dropout time of 8 minutes no longer rides out a missed round.
 
 [demo/main.stet](demo/main.stet) takes three ponds through a still night, with a jammed motor, a frozen probe and both alarms. Build it with `stet build demo/main.stet -o tmp/demo`, and run `tmp/demo`.
 

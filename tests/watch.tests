@@ -244,6 +244,13 @@ test "a stray low that comes first makes true readings look jumped, until a serv
     == Outcome { reason: :high_oxygen, stop: ["a", "b"] }
 }
 
+test "one quick rise makes true readings look jumped, with no gap" {
+  var pond = pond_with([:stopped; 2], minute(-60), fully_equipped)
+  readings: List<Oxygen> = [2, 1.9, 3.1, 3.9, 7.5]
+  verdicts = List.filled_by(5, i => carry_out(edit pond, readings[i], minute(5 * i)).verdict)
+  expect verdicts == [:believed, :believed, :jumped, :jumped, :jumped]
+}
+
 // Returns a pond whose probe has read 7.70 from minute 0 to 75, so both motors have run since 70.
 fn frozen_pond() -> Pond {
   var pond = pond_with([:stopped; 2], minute(-60), fully_equipped)

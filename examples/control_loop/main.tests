@@ -55,6 +55,7 @@ data Round {
 
 type ScriptedFarm {
   rounds: List<Round>,
+  fetch_time: Duration,
   began: Moment = Moment.epoch(),
   now: Int = -1,
   failed_in: Int? = none,
@@ -96,6 +97,7 @@ ScriptedFarm is Farm {
   }
 
   fn fetch_forecast(self) -> Forecast? {
+    _ = tasks.sleep(@fetch_time)
     Weather { night, is_calm } = try @rounds[@now].weather
     Forecast {
       dusk: @began + night.dusk * 1m,
@@ -117,10 +119,10 @@ fn ScriptedFarm.switch(edit self, name: Str, state: MotorState) -> Bool {
 }
 
 // Runs the example for as long as these rounds should take, and returns the lines of each.
-fn run_script(rounds: [Round]) -> List<List<Text>> {
+fn run_script(rounds: [Round], fetch_time: Duration = 0s) -> List<List<Text>> {
   var stdout = FakeStdout.new()
-  var farm = ScriptedFarm { rounds, began: Clock.now() }
-  _ = tasks.within(rounds.size * 5m - 1m, () => {
+  var farm = ScriptedFarm { rounds, fetch_time, began: Clock.now() }
+  _ = tasks.within(rounds.size * (5m + fetch_time) - 1m, () => {
     with Console = edit stdout, Log = FakeLog.new() { run(edit farm) }
   })
 
@@ -140,6 +142,13 @@ test "the example rides out one missed round, but not two" {
   }))
 
   expect printed.any(lines => lines.has("start paddle")) == (misses == 1)
+}
+
+test "the example only rides out a missed round if its fetch takes under 3 minutes" {
+  fetch_time = each(3m - 1s, 3m)
+  without_jet = Round { away: [:jet] }
+  printed = run_script([without_jet, Round { away: [:paddle, :jet] }, without_jet], fetch_time)
+  expect printed[2].has("start paddle") == (fetch_time < 3m)
 }
 
 test "a dead relay doesn't keep the good motor off" {
