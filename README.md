@@ -59,7 +59,7 @@ Then `stet run` prints this.
 The first aerator starts below 4 mg/L, and the second at 2 or less. Both run on until oxygen is above 7. For a real pond, begin from [the full control loop](#the-full-control-loop), which also raises alarms and copes with faults.
 
 ## The calls
-Keep one `Pond` for each real pond, each with a name of its own. It needs `critical < low < below <= high`, distinct names for its aerators, and an early start of between one and all of them. Other settings fail with a `SetupError`. A probe watch and a dropout time are optional, and have their own sections below.
+Keep one `Pond` for each real pond, each with a name of its own. It needs `critical < low < below <= high`, distinct names for its aerators, and an early start of between one and all of them. Otherwise `Pond` fails with a `SetupError`. A probe watch and a dropout time are optional, and have their own sections below.
 
 | Call | What it does |
 |-|-|
@@ -69,7 +69,9 @@ Keep one `Pond` for each real pond, each with a name of its own. It needs `criti
 | `pond.report(motors, at)` | Records the motors' states without making a plan. |
 | `pond.probe_serviced()` | Forgets the believed readings, the stretch and the stuck level, and changes nothing else. Call it at any time, even while a plan is open. |
 
-Report every motor as `:running`, `:stopped` or `:unavailable`. The last is for one that has tripped, is locked out or can't be reached. It isn't counted as giving air, so another aerator starts if the reading or the forecast rule calls for one. **Between the thresholds, nothing stands in for a motor that trips,** unless the forecast rule calls for it. An unavailable motor begins a full rest or run when it's back, unless it keeps its clock (see "Riding out dropouts").
+A report, or a request for a plan, is refused with a `ReportError` if a plan is still open, if its time is earlier than the last one, or if it leaves out a motor or names an unknown one. It then changes nothing. A refused request starts nothing and raises no alarm, however low the oxygen is, so raise one yourself, as the full control loop does.
+
+Report every motor as `:running`, `:stopped` or `:unavailable`. The last is for one that has tripped, is locked out or can't be reached. It isn't counted as giving air, so below `low` another aerator can start in its place. **Between the thresholds, nothing stands in for a motor that trips,** unless the forecast rule calls for it. An unavailable motor begins a full rest or run when it's back, unless it keeps its clock (see "Riding out dropouts").
 
 `Oxygen.of(x)` turns an `MgPerLiter` into a reading, or into none if it's outside 0 to 100 mg/L. **A number just under zero is no reading, so it raises no critical alarm of its own,** though a probe that's slightly off may give −0.01 in water with no oxygen.
 
@@ -82,20 +84,24 @@ Oxygen here is the believed reading, or the stand-in for one that isn't believed
 
 | Oxygen | The plan |
 |-|-|
-| Above `high` | Stops every motor, on any night. A stand-in stops nothing. |
+| Above `high` | Stops every motor that has had its minimum run, and starts none, on any night. A stand-in stops nothing. |
 | From `low` to `high` | Stops nothing. Only the forecast rule starts anything. |
 | Below `low` | Calls for one aerator, and for more at even steps down to `critical`. |
 | At or below `critical`, or no reading | Calls for every aerator. |
 
-**The forecast rule.** From the forecast's dusk until its dawn, if the wind is at most `max_wind` and the temperature is at least `min_temperature`, a reading under `below` calls for `aerators` motors. Your lookup is asked only if that's more than are running, and more than the reading calls for. So it's never asked at or below `critical`.
+A plan starts just enough motors to reach the number that's called for, counting those that are running. It only starts ones that have had their minimum rest. If there are too few, it starts all of those, and its `shortfall` is how many are lacking.
 
-**Give the forecast for the night that's under way,** or by day for the next one. Its `dawn` is the one after its `dusk`, so don't pair one calendar day's sunset and sunrise. Any other forecast starts nothing, and the plan shows no sign of it. After midnight, a weather service may already give the coming evening's, so keep tonight's until its dawn, as the example does.
+**Aerators take turns.** The rested one that has gone longest without being asked to start goes first, and ties go in the order of setup. A start that's cancelled still counts as a turn.
+
+**The forecast rule.** From the forecast's dusk until its dawn, if the wind is at most `max_wind` and the temperature is at least `min_temperature`, a reading under `below` calls for `aerators` motors. Your lookup is asked once if the reading is under `below`, and `aerators` is more than are running and more than the reading calls for. Otherwise it isn't asked, so a plan at or below `critical`, or with no reading, never waits for it.
+
+A plan's `reason` is `:calm_warm_night` if your lookup was asked and returned such a night. Otherwise it's `:low_oxygen`, `:between_thresholds`, `:high_oxygen` or `:no_reading`.
+
+**Give the forecast for the night that's under way,** or by day for the next one. Its `dawn` is the one after its `dusk`, so don't pair one calendar day's sunset and sunrise. Any other forecast starts nothing, and the plan shows no sign of it. After midnight, a weather service may already give the coming evening's, so keep tonight's until its dawn, as the full control loop does.
 
 **Leave a gap between `below` and `high`.** They may be equal, but on such a night readings of 6.99 and 7.01 around a `high` of 7 then switch motors as often as their minimum times allow.
 
 **The lookup** may read a variable, a file or a `readonly` port. It can't make an HTTP call, even a GET, since that could switch a relay. Keep it quick, because the plan waits for it.
-
-In every case, a motor waits out its minimum rest or run.
 
 ## Riding out dropouts
 If the link to a motor misses a round, the pond can't know what the motor did meanwhile, so it begins the motor's rest or run again. A `DropoutTime` lets the motor keep its clock through a short gap.
@@ -278,56 +284,38 @@ SampleFarm is Farm {
 [demo/main.stet](demo/main.stet) takes three ponds through a still night, with a jammed motor, a frozen probe and both alarms. Build it with `stet build demo/main.stet -o tmp/demo`, and run `tmp/demo`.
 
 ## What's proved
-**Motors**
-- No motor is started before its minimum rest is over, or stopped before its minimum run is. It has that whole time after each stop or start that you reported or confirmed, over any run of calls and with any dropout time.
-- A motor that a cancelled plan asked to switch, and that's next reported unavailable, waits a full rest or run from when it's back.
-- The record of each motor is always what you last reported or confirmed.
-- A motor that's reported unavailable is never switched. Only those that are reported running count as giving air.
-- A motor keeps its clock through a dropout just when "Riding out dropouts" says. With no dropout time, or one of zero, every change in its state restarts its clock.
-- Aerators take turns. No rested one is passed over for one that was asked to start more recently, and ties go in the order of setup.
+The compiler proves these for every input, and not just for those that a test tries.
 
-**Air.** Oxygen here is the believed reading, or its stand-in.
-- Only a believed reading above `high` stops motors. It stops all that have had their run, and starts none.
-- Between the thresholds, a motor starts only if your lookup returned a calm, warm night that's now under way.
-- Below `low`, a pond that has a rested motor is never left with nothing running or starting. The number that's called for rises at even steps from `low` to `critical`.
-- At or below `critical`, or with neither a believed reading nor a stand-in, every rested motor is started.
-- On a calm, warm night, oxygen under `below` gets at least the early start's number running or called for.
-- At or below `high`, lower oxygen never leaves fewer aerators running or called for, whatever the forecast.
-- A plan starts just enough motors to reach the number that's called for. If too few are rested, it starts all of those, and its `shortfall` is how many are lacking.
-- Your lookup is asked at most once for each plan, and just when the forecast rule says. It isn't asked if there's no oxygen to go by, or if the request is refused.
-- A plan's `reason` is `:calm_warm_night` just when your lookup was asked, and returned such a night. Otherwise it says where the oxygen lies, or that there's none to go by.
+- **No motor is switched too soon.** It has its whole rest or run after each stop or start that you reported or confirmed, over any run of calls and with any dropout time.
+- **The record of each motor is what you last reported or confirmed.** One that's unavailable is never switched, and only those that are running count as giving air.
+- **Plans follow the rules in "What it decides".** That covers their starts, stops, shortfall and reason, the aerators' turns, and when your lookup is asked.
+- **A pond below `low` is never left without air** while it has a rested motor. At or below `high`, lower oxygen never leaves fewer aerators running or called for, whatever the forecast.
+- **Motors keep their clocks just when "Riding out dropouts" says,** and otherwise wait in full.
+- **Verdicts, stand-ins, alarms and services are just as "Watching the probe" and "The calls" say.** Only a plan or a service changes what a pond remembers of its readings.
+- **Doubting a reading never costs air.** It stops no motor, and never leaves fewer running or called for than it would if believed. The last stuck reading stays doubted over any run of calls, until a service or two believed readings.
+- **Settings, reports and requests are refused just when this page says.** Settings are kept as you gave them, a refusal changes nothing, and the error from `report` names a fault that's really there.
+- **The package's own code doesn't panic,** apart from the checks at run time below.
 
-**The probe**
-- Each plan's verdict, stand-in and alarms are just as "Watching the probe" says. So a plan on a reading at or below `critical` always raises the critical alarm.
-- While a pond has a stuck level, no reading within `band` of it is believed. Over any run of calls, the last reading that was stuck isn't believed again, and stops no motor, until a service or two believed readings.
-- A reading that isn't believed never leaves fewer aerators running or called for than it would if believed.
-- If a watched pond has had no believed reading within its grace time, every plan on an unbelieved reading starts every rested motor and raises the probe alarm.
-- Only a plan or a service changes what a pond remembers of its readings. A service forgets them all, and changes nothing else.
-
-**Settings and refusals**
-- `Pond` accepts your settings exactly when `critical < low < below <= high`, the aerators' names are distinct, and an early start is of between one and all of them.
-- `ProbeWatch` and `DropoutTime` accept just the settings that their sections allow. Every setting is kept as you gave it.
-- A report or a request for a plan is refused exactly when a plan is still open, its time is earlier than the last one, or it leaves out a motor or names an unknown one. It then changes nothing. The error from `report` names a fault that's really there.
-- The package's own code doesn't panic, apart from the checks at run time below.
-
-**Where the proofs stop**
+### Where the proofs stop
 - They go by what you tell the pond. They can't tell whether your reports, times or believed readings are true, or whether you switched what you confirmed.
-- A switch that no report shows gets no minimum rest or run, unless a cancelled plan asked for it and the motor is next reported unavailable. So a trip and a restart get none within any other dropout that's shorter than the dropout time.
-- A request that's refused gives no plan, so it starts nothing and raises no alarm, however low the oxygen is. Raise one yourself, as the example does.
+- A switch that no report shows gets no minimum rest or run, unless a cancelled plan asked for it and the motor is next reported unavailable.
 - They cover a lookup that returns an answer or reads one from a port, whatever that answer is, but not one that panics or never returns.
+- Nothing checks that each real pond has just one `Pond`, with a name of its own. Two for one real pond would each allow switches that the other didn't know of. Two that share a name can't tell their plans apart if those have the same time and switches.
 
-**The compiler refuses** a program that drops, copies, forges or edits a plan, ends one twice, copies a pond or edits its fields, builds a watch or a dropout time without its checks, or passes a lookup that switches or saves something. [test/misuse.sh](test/misuse.sh) tries each of those. A lookup can still print and log, so don't switch motors by printing from one.
+### What the compiler refuses
+A program doesn't compile if it drops, copies, forges or edits a plan, ends one twice, copies a pond or edits its fields, builds a watch or a dropout time without its checks, or passes a lookup that switches or saves something. [test/misuse.sh](test/misuse.sh) tries each of those. A lookup can still print and log, so don't switch motors by printing from one.
 
-**Checked at run time,** with a panic:
-- Every `confirm` and `cancel` checks that the pond is waiting for a plan with that name, time and switches. It's proved that no plan for other switches passes, even from a pond with the same name.
+### What's checked at run time
+Each of these panics if it's broken, and tests set off the first three.
+
+- A plan that's confirmed or cancelled has to have the name, time and switches that the pond is waiting for. It's proved that no plan for other switches passes, even from a pond with the same name.
 - A plan can't be confirmed at a time before it was made.
 - A minimum time can't be negative.
 - A reading or a threshold has to be from 0 to 100 mg/L. So pass your probe's number through `Oxygen.of`, which gives none in place of a panic.
 
-Tests set off the first three.
+### What's only tested
+- It's only tested which error `Pond`, `ProbeWatch` or `plan` gives when it refuses, which fault is named if there are several, and which numbers `Oxygen.of` accepts.
+- The two programs on this page are only tested. They're in [examples/](examples), where the full control loop is run with dead relays, bad reports, slow fetches and forecasts for the wrong night. [test/readme.sh](test/readme.sh) checks that this page shows those files, and the first one's output.
+- The tests also compare ponds with a plain model over generated runs, with and without a watch and a dropout time.
 
-**Not checked:** that each real pond has just one `Pond`, with a name of its own. Two `Pond`s for one real pond would each allow switches that the other didn't know of. Two that share a name can't tell their plans apart if those have the same time and switches.
-
-**Only tested:** which error `Pond`, `ProbeWatch` or `plan` gives when it refuses, and which numbers `Oxygen.of` accepts. The tests also compare ponds, with and without a watch and a dropout time, with a plain model, over generated runs, and run the example above with dead relays, bad reports and forecasts for the wrong night.
-
-The two programs above are also in [examples/](examples), and [test/readme.sh](test/readme.sh) checks that they're the same, and that the first prints what's shown. To check all of this, run `stet prove --thorough` and then `stet test --thorough --scripts`.
+To check all of this, run `stet prove --thorough` and then `stet test --thorough --scripts`.
