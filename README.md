@@ -69,7 +69,7 @@ Keep one `Pond` for each real pond, each with a name of its own. It needs `criti
 | `pond.report(motors, at)` | Records the motors' states without making a plan. |
 | `pond.probe_serviced()` | Forgets the believed readings, the stretch and the stuck level, and changes nothing else. Call it at any time, even while a plan is open. |
 
-A report, or a request for a plan, is refused with a `ReportError` if a plan is still open, if its time is earlier than the last one, or if it leaves out a motor or names an unknown one. It then changes nothing. A refused request starts nothing and raises no alarm, however low the oxygen is, so raise one yourself, as the full control loop does.
+A report, or a request for a plan, is refused with a `ReportError` if a plan is still open, if its time is earlier than the last one, or if it leaves out a motor or names an unknown one. It then changes nothing, and your lookup isn't asked. A refused request starts nothing and raises no alarm, however low the oxygen is, so raise one yourself, as the full control loop does.
 
 Report every motor as `:running`, `:stopped` or `:unavailable`. The last is for one that has tripped, is locked out or can't be reached. It isn't counted as giving air, so below `low` another aerator can start in its place. **Between the thresholds, nothing stands in for a motor that trips,** unless the forecast rule calls for it. An unavailable motor begins a full rest or run when it's back, unless it keeps its clock (see "Riding out dropouts").
 
@@ -284,12 +284,12 @@ SampleFarm is Farm {
 [demo/main.stet](demo/main.stet) takes three ponds through a still night, with a jammed motor, a frozen probe and both alarms. Build it with `stet build demo/main.stet -o tmp/demo`, and run `tmp/demo`.
 
 ## What's proved
-The compiler proves these for every input, and not just for those that a test tries.
+The compiler proves these for every input, and not just for those that a test tries. Oxygen here is the believed reading, or its stand-in.
 
 - **No motor is switched too soon.** It has its whole rest or run after each stop or start that you reported or confirmed, over any run of calls and with any dropout time.
 - **The record of each motor is what you last reported or confirmed.** One that's unavailable is never switched, and only those that are running count as giving air.
 - **Plans follow the rules in "What it decides".** That covers their starts, stops, shortfall and reason, the aerators' turns, and when your lookup is asked.
-- **A pond below `low` is never left without air** while it has a rested motor. At or below `high`, lower oxygen never leaves fewer aerators running or called for, whatever the forecast.
+- **A pond gets air when it needs it.** Below `low`, no plan leaves it with nothing running or starting while it has a rested motor. At or below `high`, lower oxygen never leaves fewer aerators running or called for, whatever the forecast.
 - **Motors keep their clocks just when "Riding out dropouts" says,** and otherwise wait in full.
 - **Verdicts, stand-ins, alarms and services are just as "Watching the probe" and "The calls" say.** Only a plan or a service changes what a pond remembers of its readings.
 - **Doubting a reading never costs air.** It stops no motor, and never leaves fewer running or called for than it would if believed. The last stuck reading stays doubted over any run of calls, until a service or two believed readings.
