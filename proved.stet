@@ -243,7 +243,9 @@ pub fn doubted_reading_gets_no_less_air(
 
   // Both plans were made from the same report, so they began with the same motors running.
   prove pond.motors.keys() == motors.keys()
-  prove pond.motors.values() == motors.values()
+  prove pond.motors.values() == motors.values()  // This gives them the same running count.
+
+  // So they differ only in what their oxygen calls for.
   proof less_oxygen_never_gets_less_air(
     pond.thresholds,
     planned_for,
