@@ -40,8 +40,9 @@ internal fn Dropouts.new() -> Dropouts { Dropouts {} }
 
 internal fn Dropouts.plan_cancelled(edit self, take switches: Switches) { @cancelled = switches }
 
-// Records the state that a report gives for one motor.
-internal fn Dropouts.record(
+// Records the state that a report gives for one motor. This runs for every motor in every report,
+// so it and its helpers are inline.
+internal inline fn Dropouts.record(
   edit self,
   name: Str,
   edit motor: Motor,
@@ -61,7 +62,7 @@ internal fn Dropouts.record(
 // Every motor has been recorded, so a cancelled plan has no bearing on any later dropout.
 internal fn Dropouts.report_ended(edit self) { @cancelled.clear() }
 
-fn Dropouts.set_clock_aside(edit self, name: Str, motor: Motor) {
+inline fn Dropouts.set_clock_aside(edit self, name: Str, motor: Motor) {
   if @cancelled.has(name) {
     // The plan may have switched it, and then even a clock from an earlier dropout is too old.
     _ = @before_dropout.swap_remove(name)
@@ -71,7 +72,7 @@ fn Dropouts.set_clock_aside(edit self, name: Str, motor: Motor) {
 }
 
 // Returns when the motor's rest or run began, if it's back from a dropout and keeps its clock.
-fn Dropouts.clock_to_resume(
+inline fn Dropouts.clock_to_resume(
   self,
   name: Str,
   motor: Motor,

@@ -12,7 +12,7 @@ pub type MotorState = running | stopped | unavailable
 // The names of the motors that a plan starts and stops.
 internal data Switches { start: Set<Text> = Set(), stop: Set<Text> = Set() }
 
-internal fn Switches.has(self, name: Str) -> Bool { @start.has(name) or @stop.has(name) }
+internal inline fn Switches.has(self, name: Str) -> Bool { @start.has(name) or @stop.has(name) }
 
 internal fn Switches.clear(edit self) {
   @start.clear()
