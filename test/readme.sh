@@ -12,7 +12,8 @@ blocks() {
 
 # A user imports the package by the name that they gave to `stet add`.
 blocks stet | sed 's|farm/aeration|aeration|' > "$folder/shown"
-cat examples/first_plans/main.stet examples/control_loop/main.stet | diff "$folder/shown" - || exit 1
+cat examples/first_plans/main.stet examples/control_loop/main.stet \
+  | diff "$folder/shown" - || exit 1
 
 blocks text > "$folder/shown"
 stet run examples/first_plans/main.stet > "$folder/printed" || exit 1
